@@ -1,0 +1,115 @@
+// One node's memory: its keys' versions, and the timestamps that it has used.
+import ./history { History, Version }
+import ./record { Commit, Key, Record }
+import ./timestamp { Millis, Timestamp }
+
+// How many timestamps one saved ceiling covers. The room is in the count and not in the wall time,
+// because a node that resumed ahead of every clock could commit beyond a later reader's window.
+const ceiling_room = 1000
+
+const origin = Timestamp { wall: 0, count: 0 }
+const no_history = History()
+
+pub type Node {
+  name: Text,
+  pub readonly latest: Timestamp = origin,   // the highest that it has issued or witnessed
+  pub readonly ceiling: Timestamp = origin,  // the highest that's in its records
+  pub readonly last_commit: Timestamp = origin,
+  pub readonly histories: Map<Key, History> = Map(),
+}
+  claim @last_commit <= @latest
+  claim every _, history in @histories {
+    every version in history.versions { version.at <= @last_commit }
+  }
+  claim every method { @latest >= old @latest }
+
+pub data CommitsOutOfOrder {}
+
+// Rebuilds a node from its log, which is empty if the node is new.
+pub fn Node.recover(name: Str, records: [Record]) -> Node {
+  claim if succeeds {
+    every record in records { record.at() <= result.latest }
+  }
+
+  var node = Node { name }
+  for index, record in records {
+    invariant every i in 0..index { records[i].at() <= node.latest }
+
+    if record is :commit(commit) {
+      if commit.at <= node.last_commit { fail CommitsOutOfOrder {} }
+      node.apply(commit)
+    }
+
+    node.witness(record.at())
+  }
+
+  node.ceiling = node.latest
+  node
+}
+
+pub fn Node.history(self, key: Key) -> read History { @histories.get(key) else no_history }
+
+pub fn Node.issue(edit self, reading: Millis) -> Timestamp {
+  claim result > old @latest and @latest == result
+
+  @latest = @latest.next(reading)
+  @latest
+}
+
+// Promises to issue only later timestamps, so that nothing commits beneath a read at `at`.
+pub fn Node.witness(edit self, at: Timestamp) {
+  if at > @latest { @latest = at }
+}
+
+// Adds this node's part of a commit. The caller saves the commit in this node's log.
+pub fn Node.apply(edit self, commit: Commit) {
+  proved require commit.at > @last_commit
+  claim @latest == max(old @latest, commit.at) and @ceiling == max(old @ceiling, commit.at)
+  claim every key: Key {
+    @history(key).versions == (old self).versions_with(commit, key)
+  }
+
+  for key, value in commit.writes {
+    invariant every other: Key {
+      (@histories.get(other) else no_history).versions
+        == if _rest.has(other) {
+          (old self).history(other).versions
+        } else {
+          (old self).versions_with(commit, other)
+        }
+    }
+
+    invariant every _, history in @histories {
+      every version in history.versions { version.at <= commit.at }
+    }
+
+    if key.node == @name {
+      @histories.get_or_insert(key, History()).add(Version { at: commit.at, value })
+    }
+  }
+
+  @last_commit = commit.at
+  @latest = max(@latest, commit.at)
+  @ceiling = max(@ceiling, commit.at)
+}
+
+pub spec fn Node.versions_with(self, commit: Commit, key: Key) -> [Version] {
+  versions = @history(key).versions
+  value = commit.writes.get(key) else return versions
+  if key.node == @name { versions + [Version { at: commit.at, value }] } else { versions }
+}
+
+// Returns the record, if any, that has to be saved before the node's timestamps are shown to
+// anyone.
+pub fn Node.raise_ceiling(edit self) -> Record? {
+  claim @latest == old @latest and @latest <= @ceiling
+  claim if result is some(record) {
+    record.at() == @ceiling and @ceiling.wall == @latest.wall
+  } else {
+    @ceiling == old @ceiling
+  }
+
+  if @latest <= @ceiling { return none }
+  @ceiling = Timestamp { wall: @latest.wall, count: @latest.count + ceiling_room }
+  :ceiling(@ceiling)
+}
