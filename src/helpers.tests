@@ -1,4 +1,6 @@
 // Shorthand that several modules' tests share.
+import ./cluster { Cluster }
+import ./node { Node }
 import ./record { Key }
 import ./timestamp { Timestamp }
 
@@ -6,3 +8,8 @@ pub fn stamp(wall: Int, count: Int = 0) -> Timestamp { Timestamp { wall, count }
 
 pub const a_x = Key { node: "a", name: "x" }
 pub const b_x = Key { node: "b", name: "x" }
+
+// Three empty nodes whose clocks read 1000, and may disagree by 10.
+pub fn new_cluster() -> Cluster {
+  Cluster(10, Map.of(["a", "b", "c"], name => (Text(name), Node.recover(name, []))))
+}

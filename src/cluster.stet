@@ -1,0 +1,107 @@
+// The nodes that are up, their clocks, and the records that they have yet to save.
+import ./clocks { Clocks }
+import ./history { History, Version }
+import ./node { Node }
+import ./record { Commit, Key, Record }
+import ./timestamp { Millis, Timestamp }
+
+// Where a new store's clocks start. It isn't 0, so that a script can begin by setting one back.
+const first_reading = 1000
+
+pub data Save { node: Text, record: Record }
+pub data NodeDown { node: Text }
+
+pub type Cluster {
+  pub readonly max_skew: Millis,
+  pub readonly clocks: Clocks,
+  pub readonly nodes: Map<Text, Node>,
+  unsaved_commits: List<Save> = [],
+}
+  // No timestamp is ahead of all the clocks, which is why a window of `max_skew` is wide enough.
+  claim every _, node in @nodes { node.latest.wall <= @clocks.furthest }
+
+// The clocks start in agreement, at the latest time that any node has used.
+pub fn Cluster.new(max_skew: Millis, take nodes: Map<Text, Node>) -> Cluster {
+  var start: Millis = first_reading
+  for _, node in nodes { start = max(start, node.latest.wall) }
+  Cluster { max_skew, clocks: Clocks(nodes.keys(), start), nodes }
+}
+
+pub spec fn Cluster.versions(self, key: Key) -> [Version] {
+  node = @nodes.get(key.node) else return []
+  node.history(key).versions
+}
+
+// Whether this differs from `before` only in that nodes' timestamps have risen.
+pub spec fn Cluster.has_only_aged(self, before: Cluster) -> Bool {
+  identical(@clocks, before.clocks)
+    and @max_skew == before.max_skew
+    and (every key: Key { @versions(key) == before.versions(key) })
+    and (every name: Text { @nodes.has(name) == before.nodes.has(name) })
+    and every name, node in before.nodes {
+      @nodes.get(name) is some(now)
+        and now.latest >= node.latest
+        and now.last_commit == node.last_commit
+    }
+}
+
+pub fn Cluster.is_skew_within_limit(self) -> Bool { @clocks.skew() <= @max_skew }
+
+pub fn Cluster.check_up(self, node: Str) {
+  if not @nodes.has(node) { fail NodeDown { node } }
+}
+
+pub fn Cluster.history(self, key: Key) -> read History { @nodes[key.node].history(key) }
+
+pub fn Cluster.move_clocks(edit self, nodes: [Text], by: Int) { @clocks = @clocks.moved(nodes, by) }
+
+pub fn Cluster.issue(edit self, node: Str) -> Timestamp {
+  claim @has_only_aged(old self)
+  claim result > old @nodes[node].latest and result == @nodes[node].latest
+  claim result.wall >= @clocks.readings[node]
+
+  @nodes[node].issue(@clocks.readings[node])
+}
+
+pub fn Cluster.witness(edit self, node: Str, at: Timestamp) {
+  require at.wall <= @clocks.furthest
+  claim @has_only_aged(old self) and @nodes[node].latest >= at
+
+  @nodes[node].witness(at)
+}
+
+// Adds one node's part of a commit.
+pub fn Cluster.apply(edit self, node: Str, commit: Commit) {
+  require commit.at.wall <= @clocks.furthest, commit.at > @nodes[node].last_commit
+
+  @nodes[node].apply(commit)
+  @unsaved_commits.push(Save { node, record: :commit(commit) })
+}
+
+// Drops all that the node has in memory.
+pub fn Cluster.kill(edit self, node: Str) {
+  @check_up(node)
+  @nodes.retain((name, _) => name != node)
+}
+
+pub fn Cluster.start(edit self, name: Str, take recovered: Node) {
+  require not @nodes.has(name), recovered.latest.wall <= @clocks.furthest
+
+  @nodes[name] = recovered
+}
+
+// Returns what has to be saved, in order, before anyone is told of the work since the last call.
+// Ceilings come first, so that no commit outlives the promises that protect its reads.
+pub fn Cluster.take_saves(edit self) -> List<Save> {
+  claim every name, node in old @nodes {
+    node.latest <= node.ceiling
+      or any save in result { save.node == name and node.latest <= save.record.at() }
+  }
+
+  var saves = List<Save>()
+  for name, edit node in @nodes {
+    if node.raise_ceiling() is some(record) { saves.push(Save { node: name, record }) }
+  }
+
+  saves + replace(edit @unsaved_commits, [])
+}
