@@ -1,0 +1,176 @@
+// A transaction's timestamp, its window of doubt, and the rules for moving through that window.
+//
+// A version that's later than the transaction may still have been committed before it began, on a
+// node whose clock is fast. Two bounds rule that out: the skew limit, and the timestamp that the
+// version's node had reached when the transaction first visited it. Any version under both is in
+// doubt, and the transaction has to see it.
+import ./cluster { Cluster, NodeDown }
+import ./history { Version, is_newest }
+import ./record { Key }
+import ./timestamp { Timestamp, end_of }
+
+pub type Transaction {
+  pub readonly gateway: Text,  // the node where it began
+  pub readonly at: Timestamp,
+  pub readonly limit: Timestamp,                // its first timestamp plus the skew limit
+  pub readonly observed: Map<Text, Timestamp>,  // each node's latest timestamp at the first visit
+  pub readonly reads: Set<Key> = Set(),
+}
+
+// The timestamps in (after, through].
+pub data Window { after: Timestamp, through: Timestamp }
+
+pub fn Window.is_empty(self) -> Bool { @through <= @after }
+
+// A key that the transaction has read was written again at `at`.
+pub data Change { key: Key, at: Timestamp }
+
+// An attempt to advance. If it found a change, the transaction stayed put, and has to restart.
+pub data Recheck { from: Timestamp, to: Timestamp, read_count: Int, change: Change? }
+
+pub data Read {
+  window: Window,  // on the key's node, before the read
+  version: Version?,
+  recheck: Recheck?,  // none unless the version was in doubt
+}
+
+pub fn Read.needs_restart(self) -> Bool { @recheck is some(recheck) and recheck.change is not none }
+
+// Whether a version on this node may have been committed before the transaction began.
+pub spec fn Transaction.must_see(self, node: Text, at: Timestamp) -> Bool {
+  at <= @limit and if @observed.get(node) is some(observed) { at <= observed }
+}
+
+spec fn is_unchanged(versions: [Version], from: Timestamp, to: Timestamp) -> Bool {
+  every version in versions { version.at <= from or version.at > to }
+}
+
+pub spec fn Transaction.reads_hold_until(self, to: Timestamp, cluster: Cluster) -> Bool {
+  every key in @reads {
+    cluster.nodes.has(key.node) and is_unchanged(cluster.versions(key), @at, to)
+  }
+}
+
+pub fn Transaction.begin(gateway: Str, edit cluster: Cluster) -> Transaction {
+  claim succeeds == (old cluster).nodes.has(gateway)
+  claim cluster.has_only_aged(old cluster)
+
+  // Rule 1, first half: it must see all that has been committed, on whichever node.
+  claim if succeeds and (old cluster).is_skew_within_limit() {
+    every key: Key {
+      every version in (old cluster).versions(key) { result.must_see(key.node, version.at) }
+    }
+  }
+
+  cluster.check_up(gateway)
+  at = cluster.issue(gateway)
+  var observed = Map<Text, Timestamp>()
+  observed[gateway] = at
+  Transaction { gateway, at, limit: end_of(at.wall + cluster.max_skew), observed }
+}
+
+// Where versions are still in doubt on this node.
+pub fn Transaction.window_on(self, node: Str) -> Window {
+  Window { after: @at, through: min(@limit, @observed.get(node) else @limit) }
+}
+
+pub fn Transaction.read(edit self, key: Key, edit cluster: Cluster) -> Read {
+  claim cluster.has_only_aged(old cluster)
+  claim if (old cluster).nodes.has(key.node)
+      and (every earlier in old @reads { (old cluster).nodes.has(earlier.node) }) {
+    succeeds
+  }
+
+  // Rule 1, second half: it gets the newest version as of a time that covers all that it must see.
+  claim if succeeds and not result.needs_restart() {
+    is_newest(result.version, (old cluster).versions(key), @at)
+      and every version in (old cluster).versions(key) {
+        if (old self).must_see(key.node, version.at) { version.at <= @at }
+      }
+  }
+
+  // Narrowing the window never excuses it from a version that's there already.
+  claim every other: Key {
+    every version in (old cluster).versions(other) {
+      if (old self).must_see(other.node, version.at) { @must_see(other.node, version.at) }
+    }
+  }
+
+  // Rule 2.
+  claim @at == old @at or (@at > old @at and (old self).reads_hold_until(@at, old cluster))
+  claim every earlier in old @reads { @reads.has(earlier) }
+  claim if succeeds and not result.needs_restart() {
+    @reads.has(key) and cluster.nodes[key.node].latest >= @at
+  }
+
+  // It isn't sent back without a reason.
+  claim if succeeds and result.needs_restart() {
+    result.version is some(doubtful)
+      and @must_see(key.node, doubtful.at)
+      and not (old self).reads_hold_until(doubtful.at, old cluster)
+  }
+
+  cluster.check_up(key.node)
+  if not @observed.has(key.node) { @observed[key.node] = cluster.nodes[key.node].latest }
+  window = @window_on(key.node)
+  version = cluster.history(key).version_at(max(@at, window.through))
+
+  var found = Read { window, version, recheck: none }
+  if version is some(newest) and newest.at > @at {
+    found.recheck = @advance(newest.at, edit cluster)
+  }
+
+  if found.needs_restart() { return found }
+
+  cluster.witness(key.node, @at)
+  @reads.add(key)
+  found
+}
+
+// The only way that the timestamp moves, short of a restart.
+fn Transaction.advance(edit self, to: Timestamp, edit cluster: Cluster) -> Recheck {
+  claim cluster.has_only_aged(old cluster)
+  claim if every key in old @reads { (old cluster).nodes.has(key.node) } { succeeds }
+  claim (succeeds and result.change is none) == (old self).reads_hold_until(to, old cluster)
+  claim if succeeds and result.change is none {
+    @at == to and every key in @reads { cluster.nodes[key.node].latest >= to }
+  } else {
+    @at == old @at
+  }
+
+  recheck = Recheck { from: @at, to, read_count: @reads.size, change: @first_change(to, cluster) }
+  if recheck.change is not none { return recheck }
+
+  for key in @reads {
+    invariant cluster.has_only_aged(old cluster)
+
+    cluster.witness(key.node, to)
+  }
+
+  @at = to
+  recheck
+}
+
+fn Transaction.first_change(self, to: Timestamp, cluster: Cluster) -> Change? {
+  claim succeeds == every key in @reads { cluster.nodes.has(key.node) }
+  claim if succeeds { (result is none) == @reads_hold_until(to, cluster) }
+
+  // A restart would read them all again, so they all have to be up even if the first has changed.
+  for key in @reads { cluster.check_up(key.node) }
+  for key in @reads {
+    if cluster.history(key).next_change(@at) is some(at) and at <= to { return Change { key, at } }
+  }
+
+  none
+}
+
+// Starts again with nothing read. The window's ends stay as they were, since they depend on when
+// the transaction first began, so each restart leaves less in doubt.
+pub fn Transaction.restart(edit self, at: Timestamp) {
+  require at > @at
+  claim @at == at and @reads.is_empty()
+  claim @limit == old @limit and identical(@observed, old @observed)
+
+  @at = at
+  @reads.clear()
+}

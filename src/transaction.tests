@@ -1,0 +1,59 @@
+import ./helpers { a_x, b_x, new_cluster, stamp }
+import ./record { Commit }
+
+// A cluster where a's clock reads 1000, and b's is `ahead` of it.
+fn skewed_cluster(ahead: Int) -> Cluster {
+  var cluster = new_cluster()
+  cluster.move_clocks(["b"], ahead)
+  cluster
+}
+
+fn plant(edit cluster: Cluster, key: Key, at: Timestamp) {
+  cluster.apply(key.node, Commit { at, writes: Map.of_pairs([(key, some("planted"))]) })
+}
+
+test "a version at the very end of the window is seen" {
+  var cluster = skewed_cluster(10)
+  plant(edit cluster, b_x, stamp(1010, 99))
+  var reader = Transaction.begin("a", edit cluster)
+  expect reader.read(b_x, edit cluster).version?.at == stamp(1010, 99)
+  expect reader.at == stamp(1010, 99) and reader.window_on("b").is_empty()
+}
+
+test "a version just past the window is missed, as it may be once skew is over the limit" {
+  var cluster = skewed_cluster(11)
+  plant(edit cluster, b_x, stamp(1011))
+  var reader = Transaction.begin("a", edit cluster)
+  expect reader.read(b_x, edit cluster).version is none and reader.at == stamp(1000)
+}
+
+test "a version that's written after the first visit isn't in doubt" {
+  var cluster = skewed_cluster(8)
+  var reader = Transaction.begin("a", edit cluster)
+  _ = reader.read(Key { node: "b", name: "other" }, edit cluster)
+  plant(edit cluster, b_x, stamp(1008))
+  expect reader.read(b_x, edit cluster).version is none and reader.at == stamp(1000)
+}
+
+test "an advance is refused just if an earlier read changed at or before the new timestamp" {
+  changed_at = each(stamp(1000, 1), stamp(1005), stamp(1005, 1))
+  var cluster = skewed_cluster(8)
+  plant(edit cluster, b_x, stamp(1005))
+  var reader = Transaction.begin("a", edit cluster)
+  _ = reader.read(a_x, edit cluster)
+  plant(edit cluster, a_x, changed_at)
+
+  must_restart = changed_at != stamp(1005, 1)
+  expect reader.read(b_x, edit cluster).needs_restart() == must_restart
+  expect reader.at == stamp(if must_restart { 1000 } else { 1005 })
+}
+
+test "an earlier read that can't be rechecked stops an advance" {
+  var cluster = skewed_cluster(8)
+  plant(edit cluster, b_x, stamp(1005))
+  var reader = Transaction.begin("c", edit cluster)
+  _ = reader.read(a_x, edit cluster)
+  cluster.kill("a")
+  expect reader.read(b_x, edit cluster) fails NodeDown { node: "a" }
+  expect reader.at == stamp(1000)
+}
