@@ -17,13 +17,19 @@ pub type Cluster {
   pub readonly nodes: Map<Text, Node>,
   unsaved_commits: List<Save> = [],
 }
+  claim every name, node in @nodes { node.name == name }
+
   // No timestamp is ahead of all the clocks, which is why a window of `max_skew` is wide enough.
   claim every _, node in @nodes { node.latest.wall <= @clocks.furthest }
 
 // The clocks start in agreement, at the latest time that any node has used.
-pub fn Cluster.new(max_skew: Millis, take nodes: Map<Text, Node>) -> Cluster {
-  var start: Millis = first_reading
-  for _, node in nodes { start = max(start, node.latest.wall) }
+pub fn Cluster.new(max_skew: Millis, take recovered: List<Node>) -> Cluster {
+  var start: Millis = first_reading, nodes = Map<Text, Node>()
+  for node in take recovered {
+    start = max(start, node.latest.wall)
+    nodes[node.name] = node
+  }
+
   Cluster { max_skew, clocks: Clocks(nodes.keys(), start), nodes }
 }
 
@@ -51,6 +57,11 @@ pub fn Cluster.check_up(self, node: Str) {
   if not @nodes.has(node) { fail NodeDown { node } }
 }
 
+pub fn Cluster.latest_on(self, node: Str) -> Timestamp {
+  @check_up(node)
+  @nodes[node].latest
+}
+
 pub fn Cluster.history(self, key: Key) -> read History { @nodes[key.node].history(key) }
 
 pub fn Cluster.move_clocks(edit self, nodes: [Text], by: Int) { @clocks = @clocks.moved(nodes, by) }
@@ -70,12 +81,42 @@ pub fn Cluster.witness(edit self, node: Str, at: Timestamp) {
   @nodes[node].witness(at)
 }
 
-// Adds one node's part of a commit.
-pub fn Cluster.apply(edit self, node: Str, commit: Commit) {
-  require commit.at.wall <= @clocks.furthest, commit.at > @nodes[node].last_commit
+// Adds a version to each key that the commit writes, and to no other.
+pub fn Cluster.apply(edit self, commit: Commit) {
+  require commit.at.wall <= @clocks.furthest
+  proved require every key, _ in commit.writes {
+    @nodes.get(key.node) is some(node) and node.last_commit < commit.at
+  }
 
-  @nodes[node].apply(commit)
-  @unsaved_commits.push(Save { node, record: :commit(commit) })
+  claim every key: Key {
+    @versions(key) == (old self).versions_with(key, commit.at, commit.writes)
+  }
+
+  for name, edit node in @nodes {
+    invariant every key: Key {
+      @versions(key)
+        == if _rest.has(key.node) {
+          (old self).versions(key)
+        } else {
+          (old self).versions_with(key, commit.at, commit.writes)
+        }
+    }
+
+    if commit.writes.any((key, _) => key.node == name) {
+      node.apply(commit)
+      @unsaved_commits.push(Save { node: name, record: :commit(commit) })
+    }
+  }
+}
+
+pub spec fn Cluster.versions_with(
+  self,
+  key: Key,
+  at: Timestamp,
+  writes: Map<Key, Text?>,
+) -> [Version] {
+  value = writes.get(key) else return @versions(key)
+  @versions(key) + [Version { at, value }]
 }
 
 // Drops all that the node has in memory.
@@ -84,10 +125,10 @@ pub fn Cluster.kill(edit self, node: Str) {
   @nodes.retain((name, _) => name != node)
 }
 
-pub fn Cluster.start(edit self, name: Str, take recovered: Node) {
-  require not @nodes.has(name), recovered.latest.wall <= @clocks.furthest
+pub fn Cluster.start(edit self, take recovered: Node) {
+  require not @nodes.has(recovered.name), recovered.latest.wall <= @clocks.furthest
 
-  @nodes[name] = recovered
+  @nodes[recovered.name] = recovered
 }
 
 // Returns what has to be saved, in order, before anyone is told of the work since the last call.

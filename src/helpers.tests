@@ -11,5 +11,5 @@ pub const b_x = Key { node: "b", name: "x" }
 
 // Three empty nodes whose clocks read 1000, and may disagree by 10.
 pub fn new_cluster() -> Cluster {
-  Cluster(10, Map.of(["a", "b", "c"], name => (Text(name), Node.recover(name, []))))
+  Cluster(10, ["a", "b", "c"].map(name => Node.recover(name, [])))
 }

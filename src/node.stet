@@ -11,7 +11,7 @@ const origin = Timestamp { wall: 0, count: 0 }
 const no_history = History()
 
 pub type Node {
-  name: Text,
+  pub readonly name: Text,
   pub readonly latest: Timestamp = origin,   // the highest that it has issued or witnessed
   pub readonly ceiling: Timestamp = origin,  // the highest that's in its records
   pub readonly last_commit: Timestamp = origin,

@@ -6,7 +6,7 @@
 // doubt, and the transaction has to see it.
 import ./cluster { Cluster, NodeDown }
 import ./history { Version, is_newest }
-import ./record { Key }
+import ./record { Commit, Key }
 import ./timestamp { Timestamp, end_of }
 
 pub type Transaction {
@@ -15,6 +15,7 @@ pub type Transaction {
   pub readonly limit: Timestamp,                // its first timestamp plus the skew limit
   pub readonly observed: Map<Text, Timestamp>,  // each node's latest timestamp at the first visit
   pub readonly reads: Set<Key> = Set(),
+  pub readonly writes: Map<Key, Text?> = Map(),  // held at the gateway until it commits
 }
 
 // The timestamps in (after, through].
@@ -110,8 +111,8 @@ pub fn Transaction.read(edit self, key: Key, edit cluster: Cluster) -> Read {
       and not (old self).reads_hold_until(doubtful.at, old cluster)
   }
 
-  cluster.check_up(key.node)
-  if not @observed.has(key.node) { @observed[key.node] = cluster.nodes[key.node].latest }
+  latest = cluster.latest_on(key.node)
+  if not @observed.has(key.node) { @observed[key.node] = latest }
   window = @window_on(key.node)
   version = cluster.history(key).version_at(max(@at, window.through))
 
@@ -127,10 +128,75 @@ pub fn Transaction.read(edit self, key: Key, edit cluster: Cluster) -> Read {
   found
 }
 
+// A write with no value deletes the key.
+pub fn Transaction.write(edit self, key: Key, take value: Text?) { @writes[key] = value }
+
+// Advances to a new timestamp and applies the writes there, unless the recheck finds a change.
+pub fn Transaction.commit(edit self, edit cluster: Cluster) -> Recheck {
+  // Rules 2 and 4: it commits just if all that it read is unchanged, and then with all its writes.
+  claim if succeeds {
+    (result.change is none) == (old self).reads_hold_until(result.to, old cluster)
+  }
+
+  claim if succeeds and result.change is none {
+    @at == result.to and every key: Key {
+      cluster.versions(key) == (old cluster).versions_with(key, @at, @writes)
+    }
+  } else {
+    @at == old @at and cluster.has_only_aged(old cluster)
+  }
+
+  // Rule 4: it lands above every read that its nodes have served.
+  claim if succeeds {
+    every key, _ in @writes { result.to > (old cluster).nodes[key.node].latest }
+  }
+
+  // Rule 4: no change to what it read goes unnoticed, however late that change's timestamp is.
+  claim if succeeds and result.change is none {
+    every key in @reads {
+      every version in (old cluster).versions(key) { version.at <= old @at }
+    }
+  }
+
+  cluster.check_up(@gateway)
+  cluster.witness(@gateway, @highest_involved(cluster))
+  at = cluster.issue(@gateway)
+  prove cluster.has_only_aged(old cluster)
+  prove every key in @reads {
+    every version in cluster.versions(key) { version.at < at }
+  }
+
+  prove every key, _ in @writes {
+    cluster.nodes.get(key.node) is some(node) and node.last_commit < at
+  }
+
+  recheck = @advance(at, edit cluster)
+  if recheck.change is none { cluster.apply(Commit { at, writes: @writes }) }
+  recheck
+}
+
+// The highest timestamp on any node that it has read or will write. Counting the nodes that it only
+// read means that after one restart there's no later version left to cause another.
+fn Transaction.highest_involved(self, cluster: Cluster) -> Timestamp {
+  claim if succeeds {
+    result >= @at and every key: Key {
+      if @reads.has(key) or @writes.has(key) {
+        cluster.nodes.get(key.node) is some(node) and node.latest <= result
+      }
+    }
+  }
+
+  var highest = @at
+  for key in @reads { highest = max(highest, cluster.latest_on(key.node)) }
+  for key, _ in @writes { highest = max(highest, cluster.latest_on(key.node)) }
+  highest
+}
+
 // The only way that the timestamp moves, short of a restart.
 fn Transaction.advance(edit self, to: Timestamp, edit cluster: Cluster) -> Recheck {
   claim cluster.has_only_aged(old cluster)
   claim if every key in old @reads { (old cluster).nodes.has(key.node) } { succeeds }
+  claim if succeeds { result.to == to }
   claim (succeeds and result.change is none) == (old self).reads_hold_until(to, old cluster)
   claim if succeeds and result.change is none {
     @at == to and every key in @reads { cluster.nodes[key.node].latest >= to }
@@ -164,13 +230,14 @@ fn Transaction.first_change(self, to: Timestamp, cluster: Cluster) -> Change? {
   none
 }
 
-// Starts again with nothing read. The window's ends stay as they were, since they depend on when
-// the transaction first began, so each restart leaves less in doubt.
+// Starts again with nothing read or written. The window's ends stay as they were, since they depend
+// on when the transaction first began, so each restart leaves less in doubt.
 pub fn Transaction.restart(edit self, at: Timestamp) {
   require at > @at
-  claim @at == at and @reads.is_empty()
+  claim @at == at and @reads.is_empty() and @writes.is_empty()
   claim @limit == old @limit and identical(@observed, old @observed)
 
   @at = at
   @reads.clear()
+  @writes.clear()
 }

@@ -1,5 +1,4 @@
 import ./helpers { a_x, b_x, new_cluster, stamp }
-import ./record { Commit }
 
 // A cluster where a's clock reads 1000, and b's is `ahead` of it.
 fn skewed_cluster(ahead: Int) -> Cluster {
@@ -9,7 +8,7 @@ fn skewed_cluster(ahead: Int) -> Cluster {
 }
 
 fn plant(edit cluster: Cluster, key: Key, at: Timestamp) {
-  cluster.apply(key.node, Commit { at, writes: Map.of_pairs([(key, some("planted"))]) })
+  cluster.apply(Commit { at, writes: Map.of_pairs([(key, some("planted"))]) })
 }
 
 test "a version at the very end of the window is seen" {
@@ -56,4 +55,43 @@ test "an earlier read that can't be rechecked stops an advance" {
   cluster.kill("a")
   expect reader.read(b_x, edit cluster) fails NodeDown { node: "a" }
   expect reader.at == stamp(1000)
+}
+
+test "a commit lands on all its nodes, above a read from a fast clock" {
+  var cluster = skewed_cluster(8)
+  var writer = Transaction.begin("c", edit cluster), reader = Transaction.begin("b", edit cluster)
+  _ = reader.read(a_x, edit cluster)
+  c_x = Key { node: "c", name: "x" }
+  for key in [a_x, c_x] { writer.write(key, "new") }
+  expect writer.commit(edit cluster).change is none
+
+  for key in [a_x, c_x] {
+    expect cluster.history(key).versions == [Version { at: stamp(1008, 1), value: "new" }]
+  }
+
+  // The reader's old answer stands. On c the commit is in doubt, and it mustn't see only that half.
+  expect reader.read(a_x, edit cluster).version is none
+  expect reader.read(c_x, edit cluster).needs_restart()
+}
+
+test "of two that each write what the other read, the second has to restart" {
+  var cluster = skewed_cluster(each(-8, 0, 8))
+  var first = Transaction.begin("a", edit cluster), second = Transaction.begin("b", edit cluster)
+  _ = first.read(a_x, edit cluster)
+  _ = second.read(b_x, edit cluster)
+  first.write(b_x, "first")
+  second.write(a_x, "second")
+
+  expect first.commit(edit cluster).change is none
+  expect second.commit(edit cluster).change == Change { key: b_x, at: first.at }
+  expect cluster.history(a_x).versions.is_empty()
+}
+
+test "nothing is committed if one of the nodes is down" {
+  var cluster = new_cluster()
+  var writer = Transaction.begin("a", edit cluster)
+  for key in [a_x, b_x] { writer.write(key, "new") }
+  cluster.kill("b")
+  expect writer.commit(edit cluster) fails NodeDown { node: "b" }
+  expect cluster.history(a_x).versions.is_empty()
 }
