@@ -1,0 +1,45 @@
+import ./helpers { a_x, b_x }
+
+fn steps_of(script: Str) -> List<Step> { parse(script, ["a", "b"]).map(line => line.step) }
+
+fn complaint(script: Str) -> Text {
+  _ = steps_of(script) catch bad { return "{bad.number}: {bad.problem.message()}" }
+  "accepted"
+}
+
+test "each kind of step" {
+  expect steps_of("# comment\n\n tick 5\r\ndrift a -3\ndrift b +3\nkill a\nstart a")
+    == [:tick(5), :drift("a", -3), :drift("b", 3), :kill("a"), :start("a")]
+  expect steps_of("begin t at b\ncommit t\nabort t")
+    == [:begin("t", "b"), :commit("t"), :abort("t")]
+  expect steps_of("get t a/x\nappend t b/x v\ndelete t b/x")
+    == [:perform("t", :get(a_x)), :perform("t", :append(b_x, "v")), :perform("t", :delete(b_x))]
+}
+
+test "a value is the rest of its line, and a name may have slashes" {
+  expect steps_of("put\tt  a/météo/2026   run  #7 ")
+    == [:perform("t", :put(Key { node: "a", name: "météo/2026" }, "run  #7"))]
+}
+
+test "a mistake is reported with its line" {
+  expect complaint("\n# one\nfly") == "3: there's no step called fly"
+  expect complaint("put t a/x") == "1: expected put TRANSACTION NODE/NAME VALUE"
+  expect complaint("commit t now") == "1: expected commit TRANSACTION"
+  expect complaint(each("kill z", "get t z/x", "begin t at z")) == "1: there's no node called z"
+  expect complaint("tick -1") == "1: time can't pass backward; use drift to set a clock back"
+  for key in ["x", "a/", "/x"] {
+    expect complaint("get t {key}") == "1: expected NODE/NAME, but found {key}"
+  }
+
+  for number in ["1.5", "9223372036854775808"] {
+    expect complaint("tick {number}") == "1: {number} isn't a whole number that fits in 64 bits"
+  }
+}
+
+test "an odd character is either a space or part of a word, and never shifts the value" {
+  for code in 0..256 {
+    if code == 10 { continue }  // That ends the line.
+    odd = Char(u8(code))
+    expect steps_of("put {odd}t{odd} a/x{odd} v") is [:perform(_, :put(_, "v"))]
+  }
+}
