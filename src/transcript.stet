@@ -1,0 +1,86 @@
+// Words each of the engine's decisions.
+import json
+import ./cluster { Cluster }
+import ./history { Version }
+import ./record { Key }
+import ./timestamp { Timestamp }
+import ./transaction { Recheck, Transaction, Window }
+
+pub type Transcript { pub readonly text: Text = "" }
+
+pub fn Transcript.new() -> Transcript { Transcript {} }
+
+pub fn Transcript.say(edit self, line: Str) { @text.add("  {line}\n") }
+
+fn window_text(window: Window) -> Text {
+  if window.is_empty() { "none" } else { "({window.after}, {window.through}]" }
+}
+
+fn value_text(value: Text?) -> Text {
+  if value is some(text) { json.quote(text) } else { "nothing" }
+}
+
+pub fn Transcript.began(edit self, name: Str, transaction: Transaction, cluster: Cluster) {
+  @say("{name} begins at {transaction.at}")
+  if not cluster.is_skew_within_limit() {
+    @say("warning: skew is over the limit, so {name} may miss earlier commits")
+  }
+}
+
+pub fn Transcript.window_left(edit self, transaction: Transaction, cluster: Cluster) {
+  windows =
+    cluster.clocks.readings.map((node, _) => "{node} {window_text(transaction.window_on(node))}")
+  @say("window: {windows.join(", ")}")
+}
+
+pub fn Transcript.first_visit(edit self, node: Str, observed: Timestamp) {
+  @say("first visit to {node}, whose timestamps have reached {observed}")
+}
+
+pub fn Transcript.in_doubt(edit self, key: Key, at: Timestamp, window: Window) {
+  @say("version {at} of {key} is in doubt: it's inside {window_text(window)}")
+}
+
+pub fn Transcript.ignored(edit self, key: Key, at: Timestamp, transaction: Transaction) {
+  reason = if at > transaction.limit {
+    "it's past the skew limit, {transaction.limit}"
+  } else {
+    "it was written after the first visit to {key.node}"
+  }
+
+  @say("version {at} of {key} is ignored: {reason}")
+}
+
+pub fn Transcript.rechecked(edit self, name: Str, recheck: Recheck) {
+  if recheck.change is some(change) {
+    @say("{name} can't advance to {recheck.to}: it read {change.key}, which changed at {change.at}")
+    return
+  }
+
+  reason = if recheck.read_count == 0 {
+    "no earlier reads"
+  } else {
+    "{recheck.read_count.with_noun("earlier read", "earlier reads")} unchanged"
+  }
+
+  @say("{name} advances from {recheck.from} to {recheck.to}: {reason}")
+}
+
+pub fn Transcript.restarted(edit self, name: Str, at: Timestamp, step_count: Int) {
+  @say("{name} restarts at {at}, and repeats {step_count.with_noun("step", "steps")}")
+}
+
+pub fn Transcript.got(edit self, key: Key, version: Version?) {
+  match version {
+    some(found) => @say("{key} = {value_text(found.value)} (version {found.at})")
+    none => @say("{key} = nothing (no version)")
+  }
+}
+
+pub fn Transcript.got_own_write(edit self, key: Key, value: Text?) {
+  @say("{key} = {value_text(value)} (own write)")
+}
+
+pub fn Transcript.wrote(edit self, key: Key, value: Text?) {
+  @say("{key} will be {value_text(value)} on commit")
+}
