@@ -6,6 +6,7 @@ import ./timestamp { Timestamp }
 pub data Key { node: Text, name: Text }
 
 pub Key is Ordered
+pub Key is Bytes
 
 pub Key is Shown {
   fn text(self) -> Text { "{@node}/{@name}" }

@@ -1,4 +1,5 @@
 // Hybrid timestamps: a clock's reading, and a count that orders the events within that reading.
+import bytes { Bytes }
 
 // The bound leaves room to add any two of these in 64 bits.
 pub type Millis = Int where 0 <= it <= 1_000_000_000_000_000_000
@@ -6,6 +7,7 @@ pub type Millis = Int where 0 <= it <= 1_000_000_000_000_000_000
 pub data Timestamp { wall: Int, count: Int }
 
 pub Timestamp is Ordered
+pub Timestamp is Bytes
 
 pub Timestamp is Shown {
   fn text(self) -> Text {

@@ -20,6 +20,10 @@ fn value_text(value: Text?) -> Text {
   if value is some(text) { json.quote(text) } else { "nothing" }
 }
 
+pub fn version_line(key: Key, version: Version) -> Text {
+  "{key} = {value_text(version.value)} (version {version.at})"
+}
+
 pub fn Transcript.began(edit self, name: Str, transaction: Transaction, cluster: Cluster) {
   @say("{name} begins at {transaction.at}")
   if not cluster.is_skew_within_limit() {
@@ -72,7 +76,7 @@ pub fn Transcript.restarted(edit self, name: Str, at: Timestamp, step_count: Int
 
 pub fn Transcript.got(edit self, key: Key, version: Version?) {
   match version {
-    some(found) => @say("{key} = {value_text(found.value)} (version {found.at})")
+    some(found) => @say(version_line(key, found))
     none => @say("{key} = nothing (no version)")
   }
 }

@@ -1,0 +1,111 @@
+// A store's files: layout.json, and a folder in nodes/ with each node's log.
+import bytes
+import io
+import json { Json }
+import server/wal
+import ./cluster { Cluster, Save }
+import ./node { Node }
+import ./record { Record }
+import ./timestamp { Millis }
+
+const name_characters = ascii_set_where(c => c is 'a'..='z' | '0'..='9' | '-' | '_')
+
+// It's the name of a folder too, and some disks ignore case.
+pub type NodeName = Text
+  where not it.is_empty() and it.bytes.all(c => name_characters.has(c)),
+    "may only have a-z, 0-9, - and _"
+
+pub type NodeNames = List<NodeName>
+  where not it.is_empty() and it.all(name => it.count(other => other == name) == 1),
+    "has to be one or more different names"
+
+pub data Layout { max_skew: Millis, nodes: NodeNames }
+
+Layout is Json { is_saved = true }
+
+pub data StoreError { message: Text }
+
+// An open store, which no other process can open.
+pub unique type Store {
+  folder: Path,
+  pub readonly layout: Layout,
+  lock: io.Lock,
+  logs: Map<Text, wal.BlockingLog> = Map(),
+}
+
+fn lock_folder(folder: Path) -> io.Lock {
+  io.lock("{folder}/", 0s) catch io.Error { reason: :busy, .. } {
+    fail StoreError { message: "the store is in use" }
+  }
+}
+
+fn log_error(node: Str, problem: Str) -> StoreError {
+  StoreError { message: "node {node}: {problem}" }
+}
+
+// Opens a log for adding to. Its records are loaded by `load_node`, which a script can repeat.
+fn open_log(folder: Path, node: Str) -> wal.BlockingLog {
+  wal.open_blocking("{folder}/nodes/{node}", "log", _ => true) catch e {
+    fail log_error(node, e.operator_message())
+  }
+}
+
+pub fn create(folder: Path, layout: Layout) {
+  io.make_folders("{folder}/nodes")
+  _lock = lock_folder(folder)
+  if io.exists("{folder}/layout.json") {
+    fail StoreError { message: "there's a store there already" }
+  }
+
+  for node in layout.nodes { _ = open_log(folder, node) }
+
+  // This comes last, so that once a store exists, a missing log means lost data.
+  io.save("{folder}/layout.json", json.encode(layout) + "\n")
+}
+
+pub fn open(folder: Path) -> Store {
+  if not io.exists("{folder}/layout.json") { fail StoreError { message: "there's no store there" } }
+  lock = lock_folder(folder)
+  saved = io.read("{folder}/layout.json")
+  layout = json.decode<Layout>(saved) catch e {
+    fail StoreError { message: "layout.json is damaged: {e}" }
+  }
+
+  Store { folder, layout, lock }
+}
+
+// Starts every node from its log.
+pub fn Store.recover(edit self) -> Cluster {
+  for name in @layout.nodes {
+    // This refuses a missing log, where opening would make an empty one.
+    @read_log(name, _ => true)
+    @logs[name] = open_log(@folder, name)
+  }
+
+  Cluster(@layout.max_skew, @layout.nodes.map(name => @load_node(name)))
+}
+
+fn Store.read_log(self, node: Str, accept: fn([u8]) -> Bool) {
+  wal.read("{@folder}/nodes/{node}", "log", accept) catch e {
+    fail log_error(node, e.operator_message())
+  }
+}
+
+pub fn Store.load_node(self, name: Str) -> Node {
+  var records = List<Record>()
+  @read_log(name, encoded => {
+    records.push(bytes.try_decode<Record>(encoded) else return false)
+    true
+  })
+
+  Node.recover(name, records) catch _ { fail log_error(name, "its commits are out of order") }
+}
+
+// Each record is on disk before the next is begun.
+pub fn Store.save(edit self, saves: [Save]) {
+  for save in saves {
+    @logs[save.node].append(bytes.encode(save.record)) catch e {
+      fail log_error(save.node, e.operator_message())
+    }
+  }
+}
