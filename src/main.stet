@@ -1,8 +1,11 @@
 // doubt init STORE NODE... --max-skew MS
+// doubt run STORE [SCRIPT]
 // doubt show STORE
 import cli
 import io
 import system
+import ./runner { Runner }
+import ./script { BadLine }
 import ./store { Layout, NodeNames, StoreError }
 import ./timestamp { Millis }
 import ./transcript
@@ -10,6 +13,7 @@ import ./transcript
 // A multiversion store on nodes whose clocks disagree.
 type Command =
   | init(store: cli.File, node: NodeNames, Init)  // make a store with these nodes
+  | run(store: cli.File, script: cli.File?)       // run a script, from standard input by default
   | show(store: cli.File)                         // list every version of every key
 
 data Init {
@@ -19,7 +23,49 @@ data Init {
 Command is cli.Cli
 Init is cli.Cli { max_skew as "--max-skew MS" }
 
-const exit_store_failed: u8 = 3
+const exit_refused: u8 = 1
+const exit_bad_input: u8 = 2
+const exit_io_failed: u8 = 3
+
+data UnreadableScript { message: Text }
+
+fn read_script(file: Path?) -> Text {
+  contents = io.reader_or_stdin(file).read_all() catch e {
+    fail UnreadableScript { message: "{e}" }
+  }
+
+  contents.into_text() else fail UnreadableScript { message: "the script isn't UTF-8" }
+}
+
+// Returns whether the step was refused.
+fn run_line(line: script.Line, edit runner: Runner, edit opened: store.Store) -> Bool {
+  // Nothing is acknowledged before it's saved.
+  claim before io.write_stdout(_) { store.Store.save returned _ }
+
+  loaded = if runner.node_to_load(line.step) is some(name) {
+    some(opened.load_node(name))
+  } else {
+    none
+  }
+
+  outcome = runner.run(line, loaded)
+  opened.save(outcome.saves)
+  io.write_stdout(outcome.text)
+  outcome.was_refused
+}
+
+fn run(folder: Path, file: Path?) -> u8 {
+  text = read_script(file)
+  var opened = store.open(folder)
+  lines = script.parse(text, opened.layout.nodes)
+  var runner = Runner(opened.recover()), exit_code: u8 = 0
+  for line in lines {
+    if run_line(line, edit runner, edit opened) { exit_code = exit_refused }
+  }
+
+  io.write_stdout(runner.finish())
+  exit_code
+}
 
 fn show(folder: Path) {
   var opened = store.open(folder)
@@ -41,6 +87,7 @@ fn carry_out(command: Command) -> u8 {
   match command {
     :init(folder, nodes, init) =>
       store.create(folder.path(), Layout { max_skew: init.max_skew, nodes })
+    :run(folder, file) => return run(folder.path(), file?.path())
     :show(folder) => show(folder.path())
   }
 
@@ -51,8 +98,10 @@ fn main() -> u8 {
   command = cli.read<Command>("doubt") catch e { return cli.report(e) }
   carry_out(command) catch failure {
     match failure {
-      StoreError(e) => report(exit_store_failed, e.message)
-      io.Error(e) => report(exit_store_failed, "{e}")
+      UnreadableScript(e) => report(exit_bad_input, e.message)
+      BadLine(bad) => report(exit_bad_input, "line {bad.number}: {bad.problem.message()}")
+      StoreError(e) => report(exit_io_failed, e.message)
+      io.Error(e) => report(exit_io_failed, "{e}")
     }
   }
 }

@@ -54,3 +54,78 @@ test "a damaged layout is reported" with scenarios {
       == store_failure(`layout.json is damaged: "max_skew": must be 0 to 1000000000000000000`)
   })
 }
+
+// Runs a script whose steps are separated by semicolons.
+fn run_steps(steps: Str) -> CommandResult { run_command("run db", input: steps.replace(";", "\n")) }
+
+test "a commit is there in the next run, even for a reader with a slow clock" with scenarios {
+  with_store(() => {
+    expect run_steps("tick 50; begin w at a; put w b/x one; put w a/x two; commit w").exit_code == 0
+    second = run_steps("drift c -10; begin r at c; get r b/x; delete r a/x; commit r")
+    expect second.stdout.contains("r advances from 1040.0 to 1050.1: no earlier reads")
+    expect run_command("show db").stdout.lines() == [
+      `a/x = "two" (version 1050.1)`,
+      `a/x = nothing (version 1050.1001)`,
+      `b/x = "one" (version 1050.1)`,
+    ]
+  })
+}
+
+test "a killed node loses its open transactions, and its timestamps go on rising" with scenarios {
+  with_store(() => {
+    expect run_steps("begin t at a; kill a; drift a -500; start a; begin t at a") == CommandResult {
+      stdout: """
+        > begin t at a
+          t begins at 1000.0
+          window: a none, b (1000.0, 1010.*], c (1000.0, 1010.*]
+        > kill a
+          a is down
+          t began there, and is aborted
+        > drift a -500
+          clocks: a 500, b 1000, c 1000; skew 500, OVER the limit of 10
+        > start a
+          a is up, and its timestamps resume above 1000.1000
+        > begin t at a
+          t begins at 1000.1001
+          warning: skew is over the limit, so t may miss earlier commits
+          window: a none, b (1000.1001, 1010.*], c (1000.1001, 1010.*]
+        t was left open, and is aborted
+
+        """,
+    }
+  })
+}
+
+test "a step that can't be done is refused, and the script goes on" with scenarios {
+  with_store(() => {
+    for (steps, reason) in [
+      ("get t a/x", "t isn't open"),
+      ("abort t", "t isn't open"),
+      ("begin t at a; put t a/x v; abort t; commit t", "t isn't open"),
+      ("begin t at a; begin t at b", "t is already open"),
+      ("start a", "a is already up"),
+      ("kill a; kill a", "a is down"),
+      ("kill a; begin t at a", "a is down"),
+      ("kill a; begin t at b; get t a/x", "a is down"),
+      ("kill a; begin t at b; put t b/x v; put t a/x v; commit t", "a is down"),
+      ("drift b -1001", "b's clock would be out of range"),
+    ] {
+      result = run_steps("{steps}; tick 0")
+      expect result.exit_code == 1 and result.stdout.contains("  refused: {reason}\n> tick 0\n")
+    }
+
+    expect run_command("show db") == CommandResult {}
+  })
+}
+
+test "a script with a mistake isn't run at all" with scenarios {
+  with_store(() => {
+    expect run_steps("begin t at a; put t a/x v; commit t; kill z")
+      == CommandResult { exit_code: 2, stderr: "doubt: line 4: there's no node called z\n" }
+    expect run_command("run db", input: [0xff])
+      == CommandResult { exit_code: 2, stderr: "doubt: the script isn't UTF-8\n" }
+    expect run_command("run db gone")
+      == CommandResult { exit_code: 2, stderr: "doubt: \"gone\": no such file or folder\n" }
+    expect run_command("show db") == CommandResult {}
+  })
+}

@@ -24,6 +24,14 @@ pub fn version_line(key: Key, version: Version) -> Text {
   "{key} = {value_text(version.value)} (version {version.at})"
 }
 
+pub fn Transcript.clocks(edit self, cluster: Cluster) {
+  readings = cluster.clocks.readings.map((node, reading) => "{node} {reading}").join(", ")
+  verdict = if cluster.is_skew_within_limit() { "within" } else { "OVER" }
+  @say(
+    "clocks: {readings}; skew {cluster.clocks.skew()}, {verdict} the limit of {cluster.max_skew}"
+  )
+}
+
 pub fn Transcript.began(edit self, name: Str, transaction: Transaction, cluster: Cluster) {
   @say("{name} begins at {transaction.at}")
   if not cluster.is_skew_within_limit() {

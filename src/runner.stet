@@ -1,0 +1,90 @@
+// Carries out a script's steps. It touches no files: each step returns what has to be saved.
+import ./clocks { ClockOutOfRange }
+import ./cluster { Cluster, NodeDown, Save }
+import ./job { Job }
+import ./node { Node }
+import ./script { Line, Step }
+import ./transcript { Transcript }
+
+pub type Runner { cluster: Cluster, jobs: Map<Text, Job> = Map() }
+
+// The text mustn't be shown until the saves are on disk.
+pub data Outcome { saves: List<Save>, text: Text, was_refused: Bool }
+
+data Refusal { reason: Text }
+
+pub fn Runner.new(take cluster: Cluster) -> Runner { Runner { cluster } }
+
+// The node whose log has to be loaded for this step, if there is one.
+pub fn Runner.node_to_load(self, step: Step) -> Text? {
+  if step is :start(node) and not @cluster.nodes.has(node) { node } else { none }
+}
+
+pub fn Runner.run(edit self, line: Line, take loaded: Node?) -> Outcome {
+  var out = Transcript(), was_refused = false
+  @carry_out(line.step, loaded, edit out) catch failure {
+    reason = match failure {
+      Refusal(refusal) => refusal.reason
+      NodeDown(down) => "{down.node} is down"
+      ClockOutOfRange(clock) => "{clock.node}'s clock would be out of range"
+    }
+
+    out.say("refused: {reason}")
+    was_refused = true
+  }
+
+  Outcome { saves: @cluster.take_saves(), text: "> {line.text}\n{out.text}", was_refused }
+}
+
+// The end of the transcript.
+pub fn Runner.finish(take self) -> Text {
+  @jobs.keys().sorted().map(name => "{name} was left open, and is aborted\n").join("")
+}
+
+fn Runner.carry_out(edit self, step: Step, take loaded: Node?, edit out: Transcript) {
+  match step {
+    :tick(by) => @move_clocks(@cluster.clocks.readings.keys(), by, edit out)
+    :drift(node, by) => @move_clocks([node], by, edit out)
+    :kill(node) => @kill(node, edit out)
+    :start(name) => {
+      node = take loaded else fail Refusal { reason: "{name} is already up" }
+      out.say("{name} is up, and its timestamps resume above {node.latest}")
+      @cluster.start(node)
+    }
+    :begin(name, gateway) => {
+      if @jobs.has(name) { fail Refusal { reason: "{name} is already open" } }
+      @jobs[name] = Job.begin(name, gateway, edit @cluster, edit out)
+    }
+    :perform(name, operation) => {
+      edit job = @jobs.get(name) else fail not_open(name)
+      job.perform(operation, edit @cluster, edit out)
+    }
+    :commit(name) => {
+      edit job = @jobs.get(name) else fail not_open(name)
+      job.commit(edit @cluster, edit out)
+      _ = @jobs.swap_remove(name)
+    }
+    :abort(name) => {
+      if @jobs.swap_remove(name) is none { fail not_open(name) }
+      out.say("{name} is aborted")
+    }
+  }
+}
+
+fn not_open(name: Str) -> Refusal { Refusal { reason: "{name} isn't open" } }
+
+fn Runner.move_clocks(edit self, nodes: [Text], by: Int, edit out: Transcript) {
+  @cluster.move_clocks(nodes, by)
+  out.clocks(@cluster)
+}
+
+fn Runner.kill(edit self, node: Str, edit out: Transcript) {
+  @cluster.kill(node)
+  out.say("{node} is down")
+  for name in @jobs.keys().sorted() {
+    if @jobs[name].transaction.gateway == node {
+      _ = @jobs.swap_remove(name)
+      out.say("{name} began there, and is aborted")
+    }
+  }
+}
