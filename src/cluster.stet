@@ -81,32 +81,38 @@ pub fn Cluster.witness(edit self, node: Str, at: Timestamp) {
   @nodes[node].witness(at)
 }
 
-// Adds a version to each key that the commit writes, and to no other.
+// Gives a commit to each node that it writes, unless that node has it already. A node's commits
+// arrive in timestamp order, so its last one tells which it has.
 pub fn Cluster.apply(edit self, commit: Commit) {
   require commit.at.wall <= @clocks.furthest
-  proved require every key, _ in commit.writes {
-    @nodes.get(key.node) is some(node) and node.last_commit < commit.at
-  }
-
   claim every key: Key {
-    @versions(key) == (old self).versions_with(key, commit.at, commit.writes)
+    @versions(key)
+      == if (old self).lacks(key.node, commit) {
+        (old self).versions_with(key, commit.at, commit.writes)
+      } else {
+        (old self).versions(key)
+      }
   }
 
   for name, edit node in @nodes {
     invariant every key: Key {
       @versions(key)
-        == if _rest.has(key.node) {
-          (old self).versions(key)
-        } else {
+        == if not _rest.has(key.node) and (old self).lacks(key.node, commit) {
           (old self).versions_with(key, commit.at, commit.writes)
+        } else {
+          (old self).versions(key)
         }
     }
 
-    if commit.writes.any((key, _) => key.node == name) {
+    if node.last_commit < commit.at and commit.writes.any((key, _) => key.node == name) {
       node.apply(commit)
       @unsaved_commits.push(Save { node: name, record: :commit(commit) })
     }
   }
+}
+
+pub spec fn Cluster.lacks(self, name: Text, commit: Commit) -> Bool {
+  @nodes.get(name) is some(node) and node.last_commit < commit.at
 }
 
 pub spec fn Cluster.versions_with(

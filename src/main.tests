@@ -1,6 +1,7 @@
 // These tests run the real main on a simulated machine.
 import server/scenarios {
-  CommandResult, check_all_or_nothing, remove_file, run_command, write_file,
+  CommandResult, check_all_or_nothing, check_concurrent, power_loss, remove_file, run_command,
+  write_file,
 }
 
 // Runs a test's commands on a machine that has an empty store, db.
@@ -127,5 +128,53 @@ test "a script with a mistake isn't run at all" with scenarios {
     expect run_command("run db gone")
       == CommandResult { exit_code: 2, stderr: "doubt: \"gone\": no such file or folder\n" }
     expect run_command("show db") == CommandResult {}
+  })
+}
+
+// The timestamp in the line that starts with these words, if the transcript got that far.
+fn timestamp_after(words: Str, transcript: Str) -> (Int, Int)? {
+  (line, some(_)) = (try transcript.cut_text("  {words} ").1).cut('\n') else return none
+  (wall, count) = line.cut('.')
+  (try wall.to_int(), try (try count).to_int())
+}
+
+test "whatever fails, commits are whole, acknowledged ones last, and timestamps rise"
+    with scenarios {
+  with_store(() => {
+    first = simulate(
+      () => run_steps(
+        "drift c 9; begin one at c; put one a/x one; put one b/x one; commit one;"
+          + "begin two at b; put two b/x two; put two c/x two; commit two"
+      )
+    ).stdout
+
+    // The first look repairs the store, and what it shows has to last too.
+    shown = run_command("show db")
+    expect shown.exit_code == 0
+    power_loss()
+    expect run_command("show db").stdout == shown.stdout
+
+    second = run_steps("drift b -900; drift c -900; begin one at c; begin two at b").stdout
+    for name in ["one", "two"] {
+      copies = shown.stdout.count(name)
+      expect if first.contains("{name} commits") { copies == 2 } else { copies is 0 | 2 }
+
+      resumed = timestamp_after("{name} begins at", second) else panic("it didn't begin: {second}")
+      for event in ["begins", "commits"] {
+        if timestamp_after("{name} {event} at", first) is some(earlier) { expect earlier < resumed }
+      }
+    }
+  })
+}
+
+test "two runs at once act as if one ran after the other" with scenarios {
+  with_store(() => {
+    for name in ["one", "two"] {
+      write_file(name, "begin t at a\nappend t a/x {name}\nappend t b/x {name}\ncommit t")
+    }
+
+    check_concurrent("run db one", each("run db two", "show db"), reads: ["show db"], busy: [
+      "in use",
+    ])
   })
 }

@@ -5,7 +5,7 @@ import json { Json }
 import server/wal
 import ./cluster { Cluster, Save }
 import ./node { Node }
-import ./record { Record }
+import ./record { Commit, Record }
 import ./timestamp { Millis }
 
 const name_characters = ascii_set_where(c => c is 'a'..='z' | '0'..='9' | '-' | '_')
@@ -43,7 +43,7 @@ fn log_error(node: Str, problem: Str) -> StoreError {
   StoreError { message: "node {node}: {problem}" }
 }
 
-// Opens a log for adding to. Its records are loaded by `load_node`, which a script can repeat.
+// Opens a log for adding to. Its records are loaded separately, each time its node starts.
 fn open_log(folder: Path, node: Str) -> wal.BlockingLog {
   wal.open_blocking("{folder}/nodes/{node}", "log", _ => true) catch e {
     fail log_error(node, e.operator_message())
@@ -74,15 +74,33 @@ pub fn open(folder: Path) -> Store {
   Store { folder, layout, lock }
 }
 
-// Starts every node from its log.
+// Starts every node from its log, and finishes a commit that a crash left on only some of its
+// nodes. Commits are saved one at a time, so such a commit is the last in any log that has it.
 pub fn Store.recover(edit self) -> Cluster {
+  var nodes = List<Node>(), last_commits = List<Commit>()
   for name in @layout.nodes {
     // This refuses a missing log, where opening would make an empty one.
     @read_log(name, _ => true)
     @logs[name] = open_log(@folder, name)
+
+    records = @load_records(name)
+    nodes.push(recover_node(name, records))
+    if records.last_where(record => record is :commit(_)) is some(:commit(last)) {
+      last_commits.push(last)
+    }
   }
 
-  Cluster(@layout.max_skew, @layout.nodes.map(name => @load_node(name)))
+  var cluster = Cluster(@layout.max_skew, nodes)
+  last_commits.sort_by(commit => commit.at)
+  for commit in last_commits { cluster.apply(commit) }
+  @save(cluster.take_saves())
+  cluster
+}
+
+pub fn Store.load_node(self, name: Str) -> Node { recover_node(name, @load_records(name)) }
+
+fn recover_node(name: Str, records: [Record]) -> Node {
+  Node.recover(name, records) catch _ { fail log_error(name, "its commits are out of order") }
 }
 
 fn Store.read_log(self, node: Str, accept: fn([u8]) -> Bool) {
@@ -91,14 +109,14 @@ fn Store.read_log(self, node: Str, accept: fn([u8]) -> Bool) {
   }
 }
 
-pub fn Store.load_node(self, name: Str) -> Node {
+fn Store.load_records(self, name: Str) -> List<Record> {
   var records = List<Record>()
   @read_log(name, encoded => {
     records.push(bytes.try_decode<Record>(encoded) else return false)
     true
   })
 
-  Node.recover(name, records) catch _ { fail log_error(name, "its commits are out of order") }
+  records
 }
 
 // Each record is on disk before the next is begun.
