@@ -1,0 +1,143 @@
+// Judges a transcript by the rules in NOTES.md. It keeps one plain list of commits, knows nothing
+// of windows, and calls none of the engine's code.
+
+type Time = (Int, Int)
+
+data Write { key: Text, at: Time, value: Text? }
+
+data Reader {
+  at: Time,
+  owed: Int,                       // how many of the writes so far it's promised to see
+  seen: List<(Text, Time?)> = [],  // each key and version that it has read since it last restarted
+  steps: List<List<Text>> = [],
+}
+
+pub type Audit {
+  max_skew: Int,
+  clocks: Map<Text, Int>,
+  furthest: Int = 1000,
+  writes: List<Write> = [],  // in the order that they were acknowledged
+  readers: Map<Text, Reader> = Map(),
+  last_begun: Map<Text, Time> = Map(),    // by node
+  read_through: Map<Text, Time> = Map(),  // by key
+}
+
+pub fn Audit.new(nodes: [Text], max_skew: Int) -> Audit {
+  Audit { max_skew, clocks: Map.of(nodes, node => (node, 1000)) }
+}
+
+fn time_of(word: Str) -> Time {
+  parts = word.trim_suffix(":").trim_suffix(",").split('.').filter_map(part => part.to_int())
+  (parts[0], parts[1])
+}
+
+fn Audit.newest(self, key: Str, at: Time) -> Write? {
+  @writes.filter(write => write.key == key and write.at <= at).max_by(write => write.at)
+}
+
+fn Audit.still_holds(self, reader: Reader, at: Time) -> Bool {
+  reader.seen.all(((key, version)) => @newest(key, at)?.at == version)
+}
+
+pub fn Audit.check(edit self, step: Str, transcript: Str) {
+  words = step.words().map(word => Text(word))
+  lines = transcript.lines()[1..].map(line => Text(line.trim()))
+  if transcript.contains("refused:") {
+    expect lines.size == 1
+    return
+  }
+
+  match words[..] {
+    ["tick", by] => for _, edit reading in @clocks { reading += by.to_int() else panic("{step}") }
+    ["drift", node, by] => @clocks[node] += by.to_int() else panic("{step}")
+    ["begin", name, _, node] => @begin(name, node, time_of(lines[0].words().list()[3]))
+    ["get" | "put" | "append" | "delete" | "commit", name, ..] => {
+      @readers[name].steps.push(words)
+      for line in lines { @check_line(name, line) }
+      if words[0] == "get" { expect lines[lines.size - 2].starts_with("{words[2]} = ") }
+      if words[0] == "commit" {
+        expect transcript.contains("commits") and transcript.count("restarts") <= 1
+      }
+    }
+    else => {}
+  }
+
+  for _, reading in @clocks { @furthest = max(@furthest, reading) }
+}
+
+fn Audit.begin(edit self, name: Str, node: Str, at: Time) {
+  if @last_begun.get(node) is some(earlier) { expect earlier < at }  // Rule 3.
+  @last_begun[node] = at
+  is_within_limit = @clocks.all((_, reading) => @furthest - reading <= @max_skew)
+  @readers[name] = Reader { at, owed: if is_within_limit { @writes.size } else { 0 } }
+}
+
+fn Audit.check_line(edit self, name: Str, line: Str) {
+  reader = copy @readers[name]
+  match line.words().list()[..] {
+    [_, "advances", _, from, _, to, ..] => {
+      // Rule 2.
+      expect time_of(from) == reader.at < time_of(to) and @still_holds(reader, time_of(to))
+      @readers[name].at = time_of(to)
+      for (key, _) in reader.seen { @note_read(key, time_of(to)) }
+    }
+    [_, "can't", "advance", _, to, ..] => expect not @still_holds(reader, time_of(to))
+    [_, "restarts", _, at, ..] => @readers[name] = Reader { ..reader, at: time_of(at), seen: [] }
+    [_, "commits", _, at] => {
+      expect time_of(at) == reader.at
+      @commit(reader)
+    }
+    [key, "=", ..] if not line.ends_with("(own write)") => {
+      version = @newest(key, reader.at)
+      expect line == "{key} = {described(version)}"
+
+      // Rule 1.
+      expect @writes[..reader.owed].all(write => write.key != key or write.at <= reader.at)
+      @readers[name].seen.push((key, version?.at))
+      @note_read(key, reader.at)
+    }
+    else => {}
+  }
+}
+
+fn described(version: Write?) -> Text {
+  write = version else return "nothing (no version)"
+  value = if write.value is some(text) { "\"{text}\"" } else { "nothing" }
+  "{value} (version {write.at.0}.{write.at.1})"
+}
+
+fn Audit.note_read(edit self, key: Str, at: Time) {
+  @read_through[key] = max(at, @read_through.get(key) else at)
+}
+
+// Works out the writes as if the whole transaction ran alone, after all that has been acknowledged.
+fn Audit.commit(edit self, reader: Reader) {
+  var values = Map<Text, Text?>()
+  for step in reader.steps {
+    match step[..] {
+      ["put", _, key, value] => values[key] = value
+      ["delete", _, key] => values[key] = none
+      ["append", _, key, more] => {
+        var before: Text? = none
+        for write in @writes {
+          if write.key == key { before = write.value }
+        }
+
+        if values.get(key) is some(own) { before = own }
+        values[key] = if before is some(text) { "{text} {more}" } else { more }
+      }
+      else => {}
+    }
+  }
+
+  // Rule 4: nothing lands beneath a read or another version.
+  for key, value in values {
+    if @read_through.get(key) is some(read_at) {
+      expect read_at < reader.at
+        or (read_at == reader.at and reader.seen.any(((seen, _)) => seen == key))
+    }
+
+    expect @writes.all(write => write.key != key or write.at < reader.at)
+    @writes.push(Write { key, at: reader.at, value })
+  }
+}
