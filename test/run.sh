@@ -18,11 +18,25 @@ expect_text() {
   grep -qF -- "$2" "$1" || { echo "expected '$2' in $1, but got: $(cat "$1")"; exit 1; }
 }
 
-expect_exit 0 "$PROGRAM" init catalog west east north --max-skew 10
-expect_exit 0 "$PROGRAM" show catalog
+examples=$(dirname "$0")/../examples
+for name in advance restart over-limit; do
+  expect_exit 0 "$PROGRAM" init "$name" west east north --max-skew 10
+  expect_exit 0 "$PROGRAM" run "$name" "$examples/$name.txt"
+  diff "$examples/$name.out" out
+done
+
+expect_exit 0 "$PROGRAM" show advance
+expect_text out 'east/climate = "ready" (version 1008.1)'
+
+# Damage to a commit that has other records after it is refused.
+expect_exit 0 "$PROGRAM" run advance "$examples/restart.txt"
+LC_ALL=C sed -i 's/climate/primate/' advance/nodes/east/log.[01]
+expect_exit 3 "$PROGRAM" show advance
+expect_text err 'node east: '
+expect_text err 'damaged'
 
 expect_exit 3 "$PROGRAM" show missing
-expect_text err 'no such file or folder'
+expect_text err "there's no store there"
 
 expect_exit 0 "$PROGRAM" --help
 expect_text out usage
