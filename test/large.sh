@@ -1,0 +1,17 @@
+#!/bin/sh
+# Commits 200,000 entries from a fast clock, kills a node, and reads them all from a slow one.
+set -eu
+
+awk -v entries=200000 'BEGIN {
+  split("a b c", node)
+  print "drift b +10\nbegin writer at b"
+  for (i = 0; i < entries; i++) print "put writer " node[i % 3 + 1] "/" i " ready"
+  print "commit writer\nkill b\nstart b\nbegin reader at slow"
+  for (i = 0; i < entries; i++) print "get reader " node[i % 3 + 1] "/" i
+}' > script
+
+"$PROGRAM" init db a b c slow --max-skew 10
+"$PROGRAM" run db script > transcript
+test "$(grep -c '= "ready"' transcript)" = 200000
+test "$(grep -c 'reader advances' transcript)" = 1
+test "$("$PROGRAM" show db | grep -c ready)" = 200000
