@@ -16,6 +16,7 @@ pub fn Clocks.new(nodes: [Text], start: Millis) -> Clocks {
 // How far the slowest clock is behind. A clock that was set back is behind its own past too.
 pub fn Clocks.skew(self) -> Int {
   claim every _, reading in @readings { @furthest - reading <= result }
+  claim result == 0 or any _, reading in @readings { @furthest - reading == result }
 
   var skew = 0
   for _, reading in @readings { skew = max(skew, @furthest - reading) }
@@ -24,16 +25,19 @@ pub fn Clocks.skew(self) -> Int {
 
 // It works on a copy, so that a move that fails leaves every clock as it was.
 pub fn Clocks.moved(self, nodes: [Text], by: Int) -> Clocks {
-  claim if succeeds { result.furthest >= @furthest }
-
-  var readings = copy @readings, furthest = @furthest
-  for node in nodes {
-    sum = readings[node].checked_add(by) else fail ClockOutOfRange { node }
-    reading = Millis.of(sum) else fail ClockOutOfRange { node }
-    readings[node] = reading
-    furthest = max(furthest, reading)
+  claim if succeeds { @furthest <= result.furthest }
+  claim if succeeds and result.furthest != @furthest {
+    any _, reading in result.readings { reading == result.furthest }
   }
 
+  var readings = copy @readings
+  for node in nodes {
+    sum = readings[node].checked_add(by) else fail ClockOutOfRange { node }
+    readings[node] = Millis.of(sum) else fail ClockOutOfRange { node }
+  }
+
+  var furthest = @furthest
+  for _, reading in readings { furthest = max(furthest, reading) }
   Clocks { readings, furthest }
 }
 

@@ -51,7 +51,11 @@ pub spec fn Cluster.has_only_aged(self, before: Cluster) -> Bool {
     }
 }
 
-pub fn Cluster.is_skew_within_limit(self) -> Bool { @clocks.skew() <= @max_skew }
+pub fn Cluster.is_skew_within_limit(self) -> Bool {
+  claim result == every _, reading in @clocks.readings { @clocks.furthest - reading <= @max_skew }
+
+  @clocks.skew() <= @max_skew
+}
 
 pub fn Cluster.check_up(self, node: Str) {
   if not @nodes.has(node) { fail NodeDown { node } }

@@ -31,9 +31,15 @@ pub fn Node.recover(name: Str, records: [Record]) -> Node {
     every record in records { record.at() <= result.latest }
   }
 
+  // It takes no timestamp for covered unless a record covers it.
+  claim if succeeds {
+    result.ceiling == origin or any record in records { record.at() == result.ceiling }
+  }
+
   var node = Node { name }
   for index, record in records {
     invariant every i in 0..index { records[i].at() <= node.latest }
+    invariant node.latest == origin or any i in 0..index { records[i].at() == node.latest }
 
     if record is :commit(commit) {
       if commit.at <= node.last_commit { fail CommitsOutOfOrder {} }
