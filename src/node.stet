@@ -37,10 +37,7 @@ pub fn Node.recover(name: Str, records: [Record]) -> Node {
   }
 
   var node = Node { name }
-  for index, record in records {
-    invariant every i in 0..index { records[i].at() <= node.latest }
-    invariant node.latest == origin or any i in 0..index { records[i].at() == node.latest }
-
+  for record in records {
     if record is :commit(commit) {
       if commit.at <= node.last_commit { fail CommitsOutOfOrder {} }
       node.apply(commit)

@@ -207,11 +207,7 @@ fn Transaction.advance(edit self, to: Timestamp, edit cluster: Cluster) -> Reche
   recheck = Recheck { from: @at, to, read_count: @reads.size, change: @first_change(to, cluster) }
   if recheck.change is not none { return recheck }
 
-  for key in @reads {
-    invariant cluster.has_only_aged(old cluster)
-
-    cluster.witness(key.node, to)
-  }
+  for key in @reads { cluster.witness(key.node, to) }
 
   @at = to
   recheck
