@@ -19,3 +19,20 @@
 4. What I read is one moment of the catalog: no later commit slips in beneath it, and my commit
    never overwrites a change that I should have seen.
 5. An acknowledged commit is never lost, and any commit is on all of its nodes or on none.
+
+## Other rules that a user would notice
+- Clocks aren't saved. Each run starts with every node up, and every clock at the latest time that
+  any node has used, or at 1000 if that's later. A down node's clock still ticks, and counts as skew.
+- A clock's reading and the skew limit are from 0 to 10^18, so that their sum fits in 64 bits.
+- A node's name has only a-z, 0-9, `-` and `_`. A store's nodes and limit never change.
+- After a kill, a node's count may jump by up to 1000. Its wall time doesn't jump.
+- A transaction that wrote nothing commits at its current timestamp, with no recheck.
+- A read or a commit is refused if a node that it needs is down, even just for a recheck. The
+  transaction stays open, and the step can be given again. `put` and `delete` need no node until
+  the commit.
+- Transactions that are open when the script ends are aborted. A finished one's name can be reused.
+- A commit that a crash or a disk failure cut off before its acknowledgment may or may not have
+  happened. The next `run` or `show` finishes it if any node saved it.
+- A missing or damaged log stops the command. But damage to a log's very last record can look like
+  a crash in the middle of writing it, and then that record is dropped.
+- One command uses a store at a time. A second fails at once.
