@@ -61,8 +61,8 @@ Proved, for each call of the engine's core:
   asks for a restart only if one has.
 - A commit adds all of its writes in memory or none, above every timestamp on their nodes, and only
   if nothing that it read has been written since.
-- A running node's timestamps only rise. The records that it hands over for saving cover them, and a
-  node that's rebuilt from records resumes above them all.
+- A running node's timestamps only rise. Whenever they've passed its ceiling, it hands over a new
+  one to save, and a node that's rebuilt from records resumes above them all.
 - A step is printed only after its call to save has succeeded.
 
 Checked at run time: no node takes on a timestamp that's ahead of every clock reading so far.

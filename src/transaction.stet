@@ -133,6 +133,12 @@ pub fn Transaction.write(edit self, key: Key, take value: Text?) { @writes[key] 
 
 // Advances to a new timestamp and applies the writes there, unless the recheck finds a change.
 pub fn Transaction.commit(edit self, edit cluster: Cluster) -> Recheck {
+  claim @limit == old @limit and identical(@observed, old @observed)
+  claim succeeds
+    == ((old cluster).nodes.has(@gateway)
+      and (every key in @reads { (old cluster).nodes.has(key.node) })
+      and every key, _ in @writes { (old cluster).nodes.has(key.node) })
+
   // Rules 2 and 4: it commits just if all that it read is unchanged, and then with all its writes.
   claim if succeeds {
     (result.change is none) == (old self).reads_hold_until(result.to, old cluster)
@@ -140,7 +146,7 @@ pub fn Transaction.commit(edit self, edit cluster: Cluster) -> Recheck {
 
   claim if succeeds and result.change is none {
     @at == result.to and every key: Key {
-      cluster.versions(key) == (old cluster).versions_with(key, @at, @writes)
+      cluster.versions(key) == (old cluster).versions_with(key, @at, old @writes)
     }
   } else {
     @at == old @at and cluster.has_only_aged(old cluster)
