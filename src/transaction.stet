@@ -184,6 +184,9 @@ pub fn Transaction.commit(edit self, edit cluster: Cluster) -> Recheck {
 // The highest timestamp on any node that it has read or will write. Counting the nodes that it only
 // read means that after one restart there's no later version left to cause another.
 fn Transaction.highest_involved(self, cluster: Cluster) -> Timestamp {
+  claim succeeds
+    == ((every key in @reads { cluster.nodes.has(key.node) })
+      and every key, _ in @writes { cluster.nodes.has(key.node) })
   claim if succeeds {
     result >= @at and every key: Key {
       if @reads.has(key) or @writes.has(key) {
