@@ -52,6 +52,21 @@ test "a job restarts when its earlier read has changed, and works out its writes
   ]
 }
 
+test "a restart closes the window on its node, even past the version that was in doubt" {
+  var cluster = cluster_with_fast_commit()
+  commit_from("b", [:put(Key { node: "b", name: "y" }, "later")], edit cluster)
+  var job = begun("a", [:get(a_x)], edit cluster)
+  commit_from("a", [:put(a_x, "theirs")], edit cluster)
+  expect job.said(:get(b_x), edit cluster)[1..] == [
+    "version 1008.1 of b/x is in doubt: it's inside (1000.0, 1008.3]",
+    "job can't advance to 1008.1: it read a/x, which changed at 1000.2",
+    "job restarts at 1008.3, and repeats 2 steps",
+    `a/x = "theirs" (version 1000.2)`,
+    `b/x = "ready" (version 1008.1)`,
+    "window: a none, b none, c (1008.3, 1010.*]",
+  ]
+}
+
 test "a job says why it ignores a later version" {
   var cluster = new_cluster()
   var job = begun("a", [], edit cluster)

@@ -97,6 +97,46 @@ test "a killed node loses its open transactions, and its timestamps go on rising
   })
 }
 
+test "a node that's started again has its entries, from this run and earlier ones" with scenarios {
+  with_store(() => {
+    expect run_steps("begin w at b; put w a/x old; put w a/y old; commit w").exit_code == 0
+    result = run_steps(
+      "tick 5; begin w at b; delete w a/y; put w a/z new; commit w; kill a; start a;"
+        + "begin r at a; get r a/x; get r a/y; get r a/z"
+    )
+    expect result.stdout.lines().filter(line => line.contains(" = ")) == [
+      `  a/x = "old" (version 1000.1)`,
+      `  a/y = nothing (version 1005.1)`,
+      `  a/z = "new" (version 1005.1)`,
+    ]
+  })
+}
+
+test "a transaction outlives a node that it visited, and a refused step can be given again"
+    with scenarios {
+  with_store(() => {
+    result = run_steps(
+      "begin t at a; append t b/x one; kill b; append t b/y two; commit t;"
+        + "start b; append t b/y two; commit t"
+    )
+    expect result.stdout.contains("> kill b\n  b is down\n> append")
+    expect result.exit_code == 1 and result.stdout.count("refused: b is down") == 2
+    expect run_command("show db").stdout.lines()
+      == [`b/x = "one" (version 1000.1001)`, `b/y = "two" (version 1000.1001)`]
+  })
+}
+
+test "skew that's exactly the limit is within it" with scenarios {
+  with_store(() => {
+    expect run_steps("drift b 10; drift b 1").stdout.lines() == [
+      "> drift b 10",
+      "  clocks: a 1000, b 1010, c 1000; skew 10, within the limit of 10",
+      "> drift b 1",
+      "  clocks: a 1000, b 1011, c 1000; skew 11, OVER the limit of 10",
+    ]
+  })
+}
+
 test "a step that can't be done is refused, and the script goes on" with scenarios {
   with_store(() => {
     for (steps, reason) in [

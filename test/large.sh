@@ -2,6 +2,11 @@
 # Commits 200,000 entries from a fast clock, kills a node, and reads them all from a slow one.
 set -eu
 
+expect_count() {
+  count=$(grep -cF -- "$2" "$3") || true
+  [ "$count" = "$1" ] || { echo "expected $1 lines with '$2' in $3, but got $count"; exit 1; }
+}
+
 awk -v entries=200000 'BEGIN {
   split("a b c", node)
   print "drift b +10\nbegin writer at b"
@@ -12,6 +17,7 @@ awk -v entries=200000 'BEGIN {
 
 "$PROGRAM" init db a b c slow --max-skew 10
 "$PROGRAM" run db script > transcript
-test "$(grep -c '= "ready"' transcript)" = 200000
-test "$(grep -c 'reader advances' transcript)" = 1
-test "$("$PROGRAM" show db | grep -c ready)" = 200000
+"$PROGRAM" show db > shown
+expect_count 200000 '= "ready"' transcript
+expect_count 1 'reader advances' transcript
+expect_count 200000 ready shown
