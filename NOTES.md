@@ -28,8 +28,8 @@
 - After a kill, a node's count may jump by up to 1000. Its wall time doesn't jump.
 - A transaction that wrote nothing commits at its current timestamp, with no recheck.
 - A read or a commit is refused if a node that it needs is down, even just for a recheck. The
-  transaction stays open, and the step can be given again. `put` and `delete` need no node until
-  the commit.
+  transaction stays open and unchanged, so that's no first visit, and the step can be given again.
+  `put`, `delete` and a read of the transaction's own write need no node until the commit.
 - Transactions that are open when the script ends are aborted. A finished one's name can be reused.
 - A commit that a crash or a disk failure cut off before its acknowledgment may or may not have
   happened. The next `run` or `show` finishes it if any node saved it.

@@ -1,3 +1,4 @@
+import ./cluster { NodeDown }
 import ./helpers { a_x, b_x, new_cluster }
 
 fn begun(gateway: Str, operations: [Operation], edit cluster: Cluster) -> Job {
@@ -65,6 +66,17 @@ test "a restart closes the window on its node, even past the version that was in
     `b/x = "ready" (version 1008.1)`,
     "window: a none, b none, c (1008.3, 1010.*]",
   ]
+}
+
+test "a read that's refused isn't a first visit, so no window narrows unexplained" {
+  var cluster = cluster_with_fast_commit()
+  var job = begun("c", [:get(a_x)], edit cluster)
+  a = cluster.nodes["a"]
+  cluster.kill("a")
+  expect job.said(:get(b_x), edit cluster) fails NodeDown { node: "a" }
+  cluster.start(a)
+  expect job.said(:get(b_x), edit cluster)[0]
+    == "first visit to b, whose timestamps have reached 1008.1"
 }
 
 test "a job says why it ignores a later version" {

@@ -72,11 +72,16 @@ pub fn Transaction.begin(gateway: Str, edit cluster: Cluster) -> Transaction {
 
 // Where versions are still in doubt on this node.
 pub fn Transaction.window_on(self, node: Str) -> Window {
-  Window { after: @at, through: min(@limit, @observed.get(node) else @limit) }
+  @window_through(@observed.get(node) else @limit)
+}
+
+fn Transaction.window_through(self, observed: Timestamp) -> Window {
+  Window { after: @at, through: min(@limit, observed) }
 }
 
 pub fn Transaction.read(edit self, key: Key, edit cluster: Cluster) -> Read {
   claim cluster.has_only_aged(old cluster)
+  claim if fails { identical(self, old self) }
   claim if (old cluster).nodes.has(key.node)
       and (every earlier in old @reads { (old cluster).nodes.has(earlier.node) }) {
     succeeds
@@ -112,8 +117,8 @@ pub fn Transaction.read(edit self, key: Key, edit cluster: Cluster) -> Read {
   }
 
   latest = cluster.latest_on(key.node)
-  if not @observed.has(key.node) { @observed[key.node] = latest }
-  window = @window_on(key.node)
+  observed = @observed.get(key.node) else latest
+  window = @window_through(observed)
   version = cluster.history(key).version_at(max(@at, window.through))
 
   var found = Read { window, version, recheck: none }
@@ -121,6 +126,8 @@ pub fn Transaction.read(edit self, key: Key, edit cluster: Cluster) -> Read {
     found.recheck = @advance(newest.at, edit cluster)
   }
 
+  // This comes after the recheck, since a read that's refused isn't a visit.
+  if not @observed.has(key.node) { @observed[key.node] = observed }
   if found.needs_restart() { return found }
 
   cluster.witness(key.node, @at)
