@@ -1,5 +1,7 @@
-// Judges a transcript by the rules in NOTES.md. It keeps one plain list of commits, knows nothing
-// of windows, and calls none of the engine's code.
+// Judges a transcript by the rules in NOTES.md, and by whether its explanations are true. It keeps
+// one plain list of commits, never works out a window, and calls none of the engine's code.
+
+const punctuation = ascii_set("(],:")
 
 type Time = (Int, Int)
 
@@ -7,6 +9,8 @@ data Write { key: Text, at: Time, value: Text? }
 
 data Reader {
   at: Time,
+  began: Time,
+  visits: Map<Text, Int>,          // by node, how many writes there were at its first visit
   owed: Int,                       // how many of the writes so far it's promised to see
   seen: List<(Text, Time?)> = [],  // each key and version that it has read since it last restarted
   steps: List<List<Text>> = [],
@@ -27,9 +31,12 @@ pub fn Audit.new(nodes: [Text], max_skew: Int) -> Audit {
 }
 
 fn time_of(word: Str) -> Time {
-  parts = word.trim_suffix(":").trim_suffix(",").split('.').filter_map(part => part.to_int())
+  plain = word.trim_chars(punctuation).replace("*", "{Int.max_value()}")
+  parts = plain.split('.').filter_map(part => part.to_int())
   (parts[0], parts[1])
 }
+
+fn node_of(key: Str) -> Str { key.cut('/').0 }
 
 fn Audit.newest(self, key: Str, at: Time) -> Write? {
   @writes.filter(write => write.key == key and write.at <= at).max_by(write => write.at)
@@ -69,7 +76,12 @@ fn Audit.begin(edit self, name: Str, node: Str, at: Time) {
   if @last_begun.get(node) is some(earlier) { expect earlier < at }  // Rule 3.
   @last_begun[node] = at
   is_within_limit = @clocks.all((_, reading) => @furthest - reading <= @max_skew)
-  @readers[name] = Reader { at, owed: if is_within_limit { @writes.size } else { 0 } }
+  @readers[name] = Reader {
+    at,
+    began: at,
+    visits: Map.of_pairs([(Text(node), @writes.size)]),
+    owed: if is_within_limit { @writes.size } else { 0 },
+  }
 }
 
 fn Audit.check_line(edit self, name: Str, line: Str) {
@@ -81,7 +93,12 @@ fn Audit.check_line(edit self, name: Str, line: Str) {
       @readers[name].at = time_of(to)
       for (key, _) in reader.seen { @note_read(key, time_of(to)) }
     }
-    [_, "can't", "advance", _, to, ..] => expect not @still_holds(reader, time_of(to))
+    [_, "can't", "advance", _, to, _, _, listed, _, _, _, changed] => {
+      expect not @still_holds(reader, time_of(to))
+      key = listed.trim_chars(punctuation)
+      expect reader.seen.any(((seen, _)) => seen == key)
+      expect reader.at < @writes[@position_of(key, changed)].at <= time_of(to)
+    }
     [_, "restarts", _, at, ..] => @readers[name] = Reader { ..reader, at: time_of(at), seen: [] }
     [_, "commits", _, at] => {
       expect time_of(at) == reader.at
@@ -89,15 +106,61 @@ fn Audit.check_line(edit self, name: Str, line: Str) {
     }
     [key, "=", ..] if not line.ends_with("(own write)") => {
       version = @newest(key, reader.at)
-      expect line == "{key} = {described(version)}"
+      expect line == "{key} = {described(version)}" and reader.visits.has(node_of(key))
 
       // Rule 1.
       expect @writes[..reader.owed].all(write => write.key != key or write.at <= reader.at)
       @readers[name].seen.push((key, version?.at))
       @note_read(key, reader.at)
     }
-    else => {}
+    [_, "=" | "will", ..] => {}  // Its own writes are judged by what others read after the commit.
+    else => @check_explanation(name, line)
   }
+}
+
+fn Audit.position_of(self, key: Str, version: Str) -> Int {
+  @writes.find_where(write => write.key == key and write.at == time_of(version))
+    else panic("nobody committed version {version} of {key}")
+}
+
+fn Audit.check_explanation(edit self, name: Str, line: Str) {
+  reader = copy @readers[name]
+  last_doubtful_wall = reader.began.0 + @max_skew
+  match line.words().map(word => word.trim_chars(punctuation))[..] {
+    ["first", "visit", _, node, _, _, _, _, reached] => {
+      expect not reader.visits.has(node)
+      expect @writes.all(write => node_of(write.key) != node or write.at <= time_of(reached))
+      @readers[name].visits[node] = @writes.size
+    }
+    ["version", at, _, key, _, "in", "doubt", _, _, after, through] => {
+      expect reader.at == time_of(after) < time_of(at) <= time_of(through)
+      expect time_of(through).0 <= last_doubtful_wall
+      expect @position_of(key, at) < reader.visits[node_of(key)]
+    }
+    ["version", at, _, key, _, "ignored", ..] => {
+      expect time_of(at) > reader.at and @position_of(key, at) >= reader.owed
+      if line.contains("past the skew limit") {
+        expect time_of(at).0 > last_doubtful_wall
+      } else {
+        expect @position_of(key, at) >= reader.visits[node_of(key)]
+      }
+    }
+    ["window", ..] => for node, _ in @clocks { @check_window(reader, node, line) }
+    else => panic("the audit can't read this line: {line}")
+  }
+}
+
+// Rule 1: whatever the reader is owed on this node is behind it, or inside the window that's shown.
+fn Audit.check_window(self, reader: Reader, node: Str, line: Str) {
+  rest = line.cut_text(" {node} ").1 else panic("{node} has no window: {line}")
+  var through = reader.at
+  if not rest.starts_with("none") {
+    ends = rest.words().list()
+    through = time_of(ends[1])
+    expect reader.at == time_of(ends[0]) < through
+  }
+
+  expect @writes[..reader.owed].all(write => node_of(write.key) != node or write.at <= through)
 }
 
 fn described(version: Write?) -> Text {
