@@ -1,6 +1,7 @@
 import random
 import ./audit { Audit }
 import ./helpers { new_cluster }
+import ./model { Model }
 import ./record { Record }
 
 const nodes: List<Text> = ["a", "b", "c"]
@@ -38,12 +39,14 @@ fn random_step(edit rng: random.Rng, runner: Runner, has_wild_clocks: Bool) -> T
 fn audited_run(seed: u64, has_wild_clocks: Bool) -> Text {
   var rng = random.new(seed), runner = Runner(new_cluster()), audit = Audit(nodes, 10)
   var logs = Map.of(nodes, node => (node, List<Record>())), transcript = ""
+  var model = Model(nodes, 10)
   for _ in 0..300 {
     line = script.parse(random_step(edit rng, runner, has_wild_clocks), nodes)[0]
     loaded = runner.node_to_load(line.step).map(node => Node.recover(node, logs[node]))
     outcome = runner.run(line, loaded)
     for save in outcome.saves { logs[save.node].push(save.record) }
     audit.check(line.text, outcome.text)
+    expect outcome.text == model.predict(line.text)
     if outcome.was_refused { expect runner.cluster.nodes.size < 3 }
     transcript += outcome.text
   }

@@ -1,0 +1,289 @@
+// A slow, plain version of what README.md and NOTES.md describe, which predicts each line of a
+// transcript. It shares no code with the engine, and has no logs: a kill never touches its commits.
+
+type Time = (Int, Int)
+type Words = List<Text>
+
+data Write { key: Text, at: Time, value: Text? }
+data Machine { clock: Int = 1000, is_up: Bool = true, latest: Time = (0, 0), saved: Time = (0, 0) }
+
+data Client {
+  name: Text,
+  gateway: Text,
+  at: Time,
+  limit: Time,
+  visits: Map<Text, Time>,
+  steps: List<Words> = [],
+  reads: List<Text> = [],
+  writes: Map<Text, Text?> = Map(),
+}
+
+pub type Model {
+  max_skew: Int,
+  machines: Map<Text, Machine>,
+  furthest: Int = 1000,
+  commits: List<Write> = [],
+  clients: Map<Text, Client> = Map(),
+  lines: List<Text> = [],  // of the current step
+}
+
+data Refused { reason: Text }
+
+pub fn Model.new(nodes: [Text], max_skew: Int) -> Model {
+  Model { max_skew, machines: Map.of(nodes, node => (node, Machine {})) }
+}
+
+fn node_of(key: Str) -> Str { key.cut('/').0 }
+
+fn shown(at: Time) -> Text {
+  if at.1 == Int.max_value() { "{at.0}.*" } else { "{at.0}.{at.1}" }
+}
+
+fn quoted(value: Text?) -> Text {
+  if value is some(text) { "\"{text}\"" } else { "nothing" }
+}
+
+fn Write.line(self) -> Text { "{@key} = {quoted(@value)} (version {shown(@at)})" }
+
+fn Client.window_end(self, node: Str) -> Time { min(@limit, @visits.get(node) else @limit) }
+
+fn Client.window(self, node: Str) -> Text {
+  if @at < @window_end(node) { "({shown(@at)}, {shown(@window_end(node))}]" } else { "none" }
+}
+
+// What the transcript should say of this step.
+pub fn Model.predict(edit self, step: Str) -> Text {
+  @lines.clear()
+  before = copy self
+  @carry_out(step.words().map(word => Text(word))) catch refused {
+    self = before
+    @lines.push("refused: {refused.reason}")
+  }
+
+  for _, edit machine in @machines {
+    if machine.latest > machine.saved {
+      machine.saved = (machine.latest.0, machine.latest.1 + 1000)
+    }
+  }
+
+  "> {step}\n" + @lines.map(line => "  {line}\n").join("")
+}
+
+fn Model.carry_out(edit self, words: Words) {
+  match words[..] {
+    ["tick", by] => @move_clocks(@machines.keys(), by)
+    ["drift", node, by] => @move_clocks([node], by)
+    ["kill", node] => @kill(node)
+    ["start", node] => @start(node)
+    ["begin", name, _, node] => @begin(name, node)
+    else => {
+      var client = @clients.swap_remove(words[1])
+        else fail Refused { reason: "{words[1]} isn't open" }
+      match words[0] {
+        "abort" => @lines.push("{client.name} is aborted")
+        "commit" => @commit(edit client)
+        else => {
+          client.steps.push(words)
+          if @attempt(edit client, words) is some(at) { @restart(edit client, at) }
+          if words[0] is "get" | "append" { @show_windows(client) }
+          @clients[words[1]] = client
+        }
+      }
+    }
+  }
+}
+
+fn Model.need(self, node: Str) {
+  if not @machines[node].is_up { fail Refused { reason: "{node} is down" } }
+}
+
+fn Model.raise(edit self, node: Str, at: Time) {
+  @machines[node].latest = max(@machines[node].latest, at)
+}
+
+fn Model.issue(edit self, node: Str) -> Time {
+  edit machine = @machines[node]
+  machine.latest = max((machine.clock, 0), (machine.latest.0, machine.latest.1 + 1))
+  machine.latest
+}
+
+fn Model.skew(self) -> Int {
+  @machines.map((_, machine) => @furthest - machine.clock).max() else 0
+}
+
+fn Model.move_clocks(edit self, nodes: [Text], by: Str) {
+  for node in nodes {
+    @machines[node].clock += by.to_int() else panic("{by} isn't a number")
+    if @machines[node].clock < 0 {
+      fail Refused { reason: "{node}'s clock would be out of range" }
+    }
+
+    @furthest = max(@furthest, @machines[node].clock)
+  }
+
+  readings = @machines.map((node, machine) => "{node} {machine.clock}").join(", ")
+  verdict = if @skew() > @max_skew { "OVER" } else { "within" }
+  @lines.push("clocks: {readings}; skew {@skew()}, {verdict} the limit of {@max_skew}")
+}
+
+fn Model.kill(edit self, node: Str) {
+  @need(node)
+  @machines[node].is_up = false
+  @lines.push("{node} is down")
+  for name in @clients.keys().sorted() {
+    if @clients[name].gateway == node { @lines.push("{name} began there, and is aborted") }
+  }
+
+  @clients.retain((_, client) => client.gateway != node)
+}
+
+fn Model.start(edit self, node: Str) {
+  edit machine = @machines[node]
+  if machine.is_up { fail Refused { reason: "{node} is already up" } }
+  machine.is_up = true
+  machine.latest = machine.saved
+  @lines.push("{node} is up, and its timestamps resume above {shown(machine.latest)}")
+}
+
+fn Model.begin(edit self, name: Str, gateway: Str) {
+  if @clients.has(name) { fail Refused { reason: "{name} is already open" } }
+  @need(gateway)
+  at = @issue(gateway)
+  limit = (at.0 + @max_skew, Int.max_value())
+  client = Client { name, gateway, at, limit, visits: Map.of_pairs([(Text(gateway), at)]) }
+  @lines.push("{name} begins at {shown(at)}")
+  if @skew() > @max_skew {
+    @lines.push("warning: skew is over the limit, so {name} may miss earlier commits")
+  }
+
+  @show_windows(client)
+  @clients[name] = client
+}
+
+fn Model.show_windows(edit self, client: Client) {
+  @lines.push("window: " + @machines.map((node, _) => "{node} {client.window(node)}").join(", "))
+}
+
+// Returns the timestamp to restart at, if the client has to.
+fn Model.attempt(edit self, edit client: Client, step: Words) -> Time? {
+  key = step[2]
+  if step[0] is "get" | "append" {
+    if client.writes.get(key) is some(own) {
+      @lines.push("{key} = {quoted(own)} (own write)")
+    } else if @read(edit client, key) is some(restart_at) {
+      return restart_at
+    }
+  }
+
+  if step[0] == "get" { return none }
+  before: Text? = if client.writes.has(key) {
+    client.writes[key]
+  } else {
+    @value_at(key, client.at)
+  }
+
+  client.writes[key] = match (step[0], before) {
+    ("delete", _) => none
+    ("append", some(text)) => some("{text} {step[3]}")
+    else => some(step[3])
+  }
+
+  @lines.push("{key} will be {quoted(client.writes[key])} on commit")
+  none
+}
+
+fn Model.newest(self, key: Str, at: Time) -> Write? {
+  @commits.filter(write => write.key == key and write.at <= at).max_by(write => write.at)
+}
+
+fn Model.value_at(self, key: Str, at: Time) -> Text? { (try @newest(key, at)).value }
+
+fn Model.next_write(self, key: Str, at: Time) -> Time? {
+  @commits.filter(write => write.key == key and write.at > at).map(write => write.at).min()
+}
+
+fn Model.read(edit self, edit client: Client, key: Str) -> Time? {
+  node = node_of(key)
+  @need(node)
+  if not client.visits.has(node) {
+    client.visits[node] = @machines[node].latest
+    @lines.push("first visit to {node}, whose timestamps have reached {shown(client.visits[node])}")
+  }
+
+  if @newest(key, client.window_end(node)) is some(doubtful) and doubtful.at > client.at {
+    window = client.window(node)
+    @lines.push("version {shown(doubtful.at)} of {key} is in doubt: it's inside {window}")
+    if not @advance(edit client, doubtful.at) { return client.visits[node] }
+  }
+
+  if @next_write(key, client.at) is some(later) {
+    reason = if later > client.limit {
+      "it's past the skew limit, {shown(client.limit)}"
+    } else {
+      "it was written after the first visit to {node}"
+    }
+
+    @lines.push("version {shown(later)} of {key} is ignored: {reason}")
+  }
+
+  @lines.push(@newest(key, client.at)?.line() else "{key} = nothing (no version)")
+  @raise(node, client.at)
+  _ = client.reads.push_unique(key)
+  none
+}
+
+fn Model.advance(edit self, edit client: Client, to: Time) -> Bool {
+  for key in client.reads { @need(node_of(key)) }
+  for key in client.reads {
+    if @next_write(key, client.at) is some(at) and at <= to {
+      reason = "it read {key}, which changed at {shown(at)}"
+      @lines.push("{client.name} can't advance to {shown(to)}: {reason}")
+      return false
+    }
+  }
+
+  reason = match client.reads.size {
+    0 => "no earlier reads"
+    1 => "1 earlier read unchanged"
+    else => "{client.reads.size} earlier reads unchanged"
+  }
+
+  @lines.push("{client.name} advances from {shown(client.at)} to {shown(to)}: {reason}")
+  for key in client.reads { @raise(node_of(key), to) }
+  client.at = to
+  true
+}
+
+fn Model.restart(edit self, edit client: Client, at: Time) {
+  client = Client { ..client, at, reads: [], writes: Map() }
+  count = client.steps.size.with_noun("step", "steps")
+  @lines.push("{client.name} restarts at {shown(at)}, and repeats {count}")
+  for step in copy client.steps {
+    if @attempt(edit client, step) is some(again) {
+      @restart(edit client, again)
+      return
+    }
+  }
+}
+
+fn Model.commit(edit self, edit client: Client) {
+  while not client.writes.is_empty() {
+    for key in client.reads + client.writes.keys() {
+      @need(node_of(key))
+      @raise(client.gateway, @machines[node_of(key)].latest)
+    }
+
+    at = @issue(client.gateway)
+    if @advance(edit client, at) { break }
+    @restart(edit client, at)
+  }
+
+  for key, value in client.writes {
+    @commits.push(Write { key, at: client.at, value })
+    @raise(node_of(key), client.at)
+    edit machine = @machines[node_of(key)]
+    machine.saved = max(machine.saved, client.at)
+  }
+
+  @lines.push("{client.name} commits at {shown(client.at)}")
+}
