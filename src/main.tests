@@ -1,8 +1,10 @@
 // These tests run the real main on a simulated machine.
+import random
 import server/scenarios {
   CommandResult, check_all_or_nothing, check_concurrent, power_loss, remove_file, run_command,
   write_file,
 }
+import ./model { Model }
 
 // Runs a test's commands on a machine that has an empty store, db.
 fn with_store(scene: fn()) {
@@ -139,6 +141,7 @@ test "skew that's exactly the limit is within it" with scenarios {
 
 test "a step that can't be done is refused, and the script goes on" with scenarios {
   with_store(() => {
+    var model = Model(["a", "b", "c"], 10)
     for (steps, reason) in [
       ("get t a/x", "t isn't open"),
       ("abort t", "t isn't open"),
@@ -153,6 +156,8 @@ test "a step that can't be done is refused, and the script goes on" with scenari
     ] {
       result = run_steps("{steps}; tick 0")
       expect result.exit_code == 1 and result.stdout.contains("  refused: {reason}\n> tick 0\n")
+      predicted = "{steps}; tick 0".split(';').map(step => model.predict(step.trim())).join("")
+      expect result.stdout == predicted + model.finish()
     }
 
     expect run_command("show db") == CommandResult {}
@@ -168,6 +173,31 @@ test "a script with a mistake isn't run at all" with scenarios {
     expect run_command("run db gone")
       == CommandResult { exit_code: 2, stderr: "doubt: \"gone\": no such file or folder\n" }
     expect run_command("show db") == CommandResult {}
+  })
+}
+
+test "random scripts match the model on a store's files, from one run to the next" (
+  seed: u64,
+  max_skew: u8,
+  has_wild_clocks: Bool,
+) with scenarios {
+  scenarios.run(main, autostart: false, () => {
+    expect run_command("init db a b c --max-skew {max_skew}") == CommandResult {}
+    var rng = random.new(seed), model = Model(["a", "b", "c"], max_skew)
+    for _ in 0..3 {
+      var steps = "", stdout = ""
+      for _ in 0..80 {
+        step = model.random_step(edit rng, has_wild_clocks)
+        steps += "{step};"
+        stdout += model.predict(step)
+      }
+
+      stdout += model.finish()
+      exit_code = if stdout.contains("refused") { 1 } else { 0 }
+      expect run_steps(steps) == CommandResult { exit_code, stdout }
+      power_loss()
+      expect run_command("show db") == CommandResult { stdout: model.listing() }
+    }
   })
 }
 

@@ -1,5 +1,6 @@
 // A slow, plain version of what README.md and NOTES.md describe, which predicts each line of a
 // transcript. It shares no code with the engine, and has no logs: a kill never touches its commits.
+import random
 
 type Time = (Int, Int)
 type Words = List<Text>
@@ -49,6 +50,51 @@ fn Client.window_end(self, node: Str) -> Time { min(@limit, @visits.get(node) el
 
 fn Client.window(self, node: Str) -> Text {
   if @at < @window_end(node) { "({shown(@at)}, {shown(@window_end(node))}]" } else { "none" }
+}
+
+// Mostly picks steps that can be done, so that runs get deep. Unless the clocks are wild, each
+// stays within the skew limit, and is often right at it.
+pub fn Model.random_step(self, edit rng: random.Rng, has_wild_clocks: Bool) -> Text {
+  node = @machines.keys()[rng.below(@machines.size)]
+  name = "t{rng.below(4)}"
+  key = "{node}/k{rng.below(2)}"
+  if not @machines[node].is_up and rng.below(2) == 0 { return "start {node}" }
+  if not @clients.has(name) { return "begin {name} at {node}" }
+
+  match rng.below(30) {
+    0 => "kill {node}"
+    1 => "abort {name}"
+    2..=3 => "tick {rng.below(8)}"
+    4..=7 if has_wild_clocks => "drift {node} {rng.below(61) - 30}"
+    4..=7 => {
+      low = @furthest - @max_skew
+      high = @furthest - @skew() + @max_skew
+      target = [low, high, low + rng.below(high - low + 1)][rng.below(3)]
+      "drift {node} {target - @machines[node].clock}"
+    }
+    8 => "delete {name} {key}"
+    9..=11 => "put {name} {key} v{rng.below(1000)}"
+    12..=14 => "append {name} {key} v{rng.below(1000)}"
+    15..=19 => "commit {name}"
+    else => "get {name} {key}"
+  }
+}
+
+// What the transcript should end with. The steps that follow belong to the store's next run.
+pub fn Model.finish(edit self) -> Text {
+  left_open = replace(edit @clients, Map()).keys().sorted()
+  @furthest = 1000
+  for _, machine in @machines { @furthest = max(@furthest, machine.latest.0) }
+  for _, edit machine in @machines {
+    machine = Machine { clock: @furthest, latest: machine.saved, saved: machine.saved }
+  }
+
+  left_open.map(name => "{name} was left open, and is aborted\n").join("")
+}
+
+// What `show` should print, if the nodes' names are in order.
+pub fn Model.listing(self) -> Text {
+  @commits.sorted_by(write => write.key[..]).map(write => "{write.line()}\n").join("")
 }
 
 // What the transcript should say of this step.
