@@ -25,8 +25,34 @@ pub type Node {
 
 pub data CommitsOutOfOrder {}
 
+// Each commit among these records that wrote the key, in order.
+pub spec fn versions_in(records: [Record], key: Key) -> [Version] {
+  last = records.last() else return []
+  earlier = versions_in(records[..records.size - 1], key)
+  :commit(commit) = last else return earlier
+  value = commit.writes.get(key) else return earlier
+  earlier + [Version { at: commit.at, value }]
+}
+
+spec fn last_commit_in(records: [Record]) -> Timestamp {
+  last = records.last() else return origin
+  if last is :commit(commit) { commit.at } else { last_commit_in(records[..records.size - 1]) }
+}
+
 // Rebuilds a node from its log, which is empty if the node is new.
 pub fn Node.recover(name: Str, records: [Record]) -> Node {
+  claim succeeds == every i, record in records {
+    if record is :commit(commit) { commit.at > last_commit_in(records[..i]) }
+  }
+
+  // Rule 5: it has just the versions that its records give its own keys.
+  claim if succeeds {
+    result.name == name and result.last_commit == last_commit_in(records) and every key: Key {
+      result.history(key).versions == if key.node == name { versions_in(records, key) } else { [] }
+    }
+  }
+
+  // Rule 3.
   claim if succeeds {
     every record in records { record.at() <= result.latest }
   }
@@ -37,7 +63,13 @@ pub fn Node.recover(name: Str, records: [Record]) -> Node {
   }
 
   var node = Node { name }
-  for record in records {
+  for done, record in records {
+    invariant node.name == name and node.last_commit == last_commit_in(records[..done])
+    invariant every key: Key {
+      node.history(key).versions
+        == if key.node == name { versions_in(records[..done], key) } else { [] }
+    }
+
     if record is :commit(commit) {
       if commit.at <= node.last_commit { fail CommitsOutOfOrder {} }
       node.apply(commit)
@@ -67,6 +99,7 @@ pub fn Node.witness(edit self, at: Timestamp) {
 // Adds this node's part of a commit. The caller saves the commit in this node's log.
 pub fn Node.apply(edit self, commit: Commit) {
   proved require commit.at > @last_commit
+  claim @last_commit == commit.at
   claim @latest == max(old @latest, commit.at) and @ceiling == max(old @ceiling, commit.at)
   claim every key: Key {
     @history(key).versions == (old self).versions_with(commit, key)
