@@ -16,11 +16,15 @@ pub type Cluster {
   pub readonly clocks: Clocks,
   pub readonly nodes: Map<Text, Node>,
   unsaved_commits: List<Save> = [],
+
+  // Each node as it was when it was last killed, so that claims can cover the nodes that are down.
+  killed: ProofOnly<SpecMap<Text, Node>> = proof_only(SpecMap<Text, Node>()),
 }
   claim every name, node in @nodes { node.name == name }
 
   // No timestamp is ahead of all the clocks, which is why a window of `max_skew` is wide enough.
   claim every _, node in @nodes { node.latest.wall <= @clocks.furthest }
+  claim every _, node in @killed { node.latest.wall <= @clocks.furthest }
 
 // The clocks start in agreement, at the latest time that any node has used.
 pub fn Cluster.new(max_skew: Millis, take recovered: List<Node>) -> Cluster {
@@ -33,15 +37,48 @@ pub fn Cluster.new(max_skew: Millis, take recovered: List<Node>) -> Cluster {
   Cluster { max_skew, clocks: Clocks(nodes.keys(), start), nodes }
 }
 
+// The node as it is, or if it's down, as it was.
+pub spec fn Cluster.last_known(self, name: Text) -> Node? {
+  @nodes.get(name) else @killed.get(name)
+}
+
+// All that has been committed to this key, even if its node is down.
 pub spec fn Cluster.versions(self, key: Key) -> [Version] {
-  node = @nodes.get(key.node) else return []
+  node = @last_known(key.node) else return []
   node.history(key).versions
+}
+
+pub spec fn Cluster.has_reached(self, name: Text, at: Timestamp) -> Bool {
+  @last_known(name) is some(node) and at <= node.latest
+}
+
+// Rules 3, 4 and 5: since `before`, no node's timestamps have gone back, no version has been lost,
+// and none has been added at or beneath a timestamp that its node had reached.
+pub spec fn Cluster.builds_on(self, before: Cluster) -> Bool {
+  (every name: Text {
+    if before.last_known(name) is some(node) { @has_reached(name, node.latest) }
+  })
+    and every key: Key {
+      (every version in before.versions(key) { @versions(key).has(version) })
+        and every version in @versions(key) {
+          before.versions(key).has(version) or not before.has_reached(key.node, version.at)
+        }
+    }
+}
+
+// What the files have to give back: the versions that the node had, and no lower a timestamp.
+pub spec fn Cluster.is_restored_by(self, recovered: Node) -> Bool {
+  @last_known(recovered.name) is some(node) and node.latest <= recovered.latest and every key: Key {
+    recovered.history(key).versions == node.history(key).versions
+  }
 }
 
 // Whether this differs from `before` only in that nodes' timestamps have risen.
 pub spec fn Cluster.has_only_aged(self, before: Cluster) -> Bool {
   identical(@clocks, before.clocks)
     and @max_skew == before.max_skew
+    and identical(@killed, before.killed)
+    and identical(@unsaved_commits, before.unsaved_commits)
     and (every key: Key { @versions(key) == before.versions(key) })
     and (every name: Text { @nodes.has(name) == before.nodes.has(name) })
     and every name, node in before.nodes {
@@ -131,12 +168,23 @@ pub spec fn Cluster.versions_with(
 
 // Drops all that the node has in memory.
 pub fn Cluster.kill(edit self, node: Str) {
+  claim succeeds == (old @nodes).has(node)
+  claim every name: Text {
+    @nodes.has(name) == (name != node and (old @nodes).has(name))
+  }
+
+  claim @builds_on(old self) and every key: Key { @versions(key) == (old self).versions(key) }
+
   @check_up(node)
+  @killed = proof_only(@killed.with_entry(node, @nodes[node]))
   @nodes.retain((name, _) => name != node)
 }
 
 pub fn Cluster.start(edit self, take recovered: Node) {
   require not @nodes.has(recovered.name), recovered.latest.wall <= @clocks.furthest
+  claim if (old self).is_restored_by(old recovered) {
+    @builds_on(old self) and every key: Key { @versions(key) == (old self).versions(key) }
+  }
 
   @nodes[recovered.name] = recovered
 }
