@@ -44,6 +44,8 @@ pub spec fn Cluster.last_known(self, name: Text) -> Node? {
 
 // All that has been committed to this key, even if its node is down.
 pub spec fn Cluster.versions(self, key: Key) -> [Version] {
+  claim every version in result { @has_reached(key.node, version.at) }
+
   node = @last_known(key.node) else return []
   node.history(key).versions
 }
@@ -52,18 +54,22 @@ pub spec fn Cluster.has_reached(self, name: Text, at: Timestamp) -> Bool {
   @last_known(name) is some(node) and at <= node.latest
 }
 
-// Rules 3, 4 and 5: since `before`, no node's timestamps have gone back, no version has been lost,
-// and none has been added at or beneath a timestamp that its node had reached.
-pub spec fn Cluster.builds_on(self, before: Cluster) -> Bool {
-  (every name: Text {
+// Rule 3: no node's timestamps have gone back.
+pub spec fn Cluster.has_kept_time_since(self, before: Cluster) -> Bool {
+  every name: Text {
     if before.last_known(name) is some(node) { @has_reached(name, node.latest) }
-  })
-    and every key: Key {
-      (every version in before.versions(key) { @versions(key).has(version) })
-        and every version in @versions(key) {
-          before.versions(key).has(version) or not before.has_reached(key.node, version.at)
-        }
-    }
+  }
+}
+
+// Rules 4 and 5 as well: no version has been lost, and none has been added at or beneath a
+// timestamp that its node had reached.
+pub spec fn Cluster.builds_on(self, before: Cluster) -> Bool {
+  @has_kept_time_since(before) and every key: Key {
+    (every version in before.versions(key) { @versions(key).has(version) })
+      and every version in @versions(key) {
+        before.versions(key).has(version) or not before.has_reached(key.node, version.at)
+      }
+  }
 }
 
 // What the files have to give back: the versions that the node had, and no lower a timestamp.
@@ -126,6 +132,7 @@ pub fn Cluster.witness(edit self, node: Str, at: Timestamp) {
 // arrive in timestamp order, so its last one tells which it has.
 pub fn Cluster.apply(edit self, commit: Commit) {
   require commit.at.wall <= @clocks.furthest
+  claim @has_kept_time_since(old self)
   claim every key: Key {
     @versions(key)
       == if (old self).lacks(key.node, commit) {

@@ -16,6 +16,9 @@ pub type Transaction {
   pub readonly observed: Map<Text, Timestamp>,  // each node's latest timestamp at the first visit
   pub readonly reads: Set<Key> = Set(),
   pub readonly writes: Map<Key, Text?> = Map(),  // held at the gateway until it commits
+
+  // The cluster just before it began, unless the skew was over the limit.
+  promised: ProofOnly<Cluster?>,
 }
 
 // The timestamps in (after, through].
@@ -52,6 +55,26 @@ pub spec fn Transaction.reads_hold_until(self, to: Timestamp, cluster: Cluster) 
   }
 }
 
+// The versions of this key that rule 1 promises it.
+pub spec fn Transaction.owed(self, key: Key) -> [Version] {
+  if @promised is some(cluster) { cluster.versions(key) } else { [] }
+}
+
+// What stays true of a transaction for as long as it's open.
+pub spec fn Transaction.is_sound(self, cluster: Cluster) -> Bool {
+  // Rule 1: it has seen, or still must see, all that it's owed.
+  sees_owed = every key: Key {
+    every version in @owed(key) {
+      cluster.versions(key).has(version)
+        and @must_see(key.node, version.at)
+        and if @reads.has(key) { version.at <= @at }
+    }
+  }
+
+  // Rule 4: no node can commit beneath one of its reads.
+  sees_owed and every key in @reads { cluster.has_reached(key.node, @at) }
+}
+
 pub fn Transaction.begin(gateway: Str, edit cluster: Cluster) -> Transaction {
   claim succeeds == (old cluster).nodes.has(gateway)
   claim cluster.has_only_aged(old cluster)
@@ -63,11 +86,19 @@ pub fn Transaction.begin(gateway: Str, edit cluster: Cluster) -> Transaction {
     }
   }
 
+  claim if succeeds { result.is_sound(cluster) and result.gateway == gateway }
+  claim if succeeds { result.reads.is_empty() and result.writes.is_empty() }
+  claim if succeeds and (old cluster).is_skew_within_limit() {
+    every key: Key { result.owed(key) == (old cluster).versions(key) }
+  }
+
+  spec promised = if cluster.is_skew_within_limit() { some(cluster) } else { none }
   cluster.check_up(gateway)
   at = cluster.issue(gateway)
   var observed = Map<Text, Timestamp>()
   observed[gateway] = at
-  Transaction { gateway, at, limit: end_of(at.wall + cluster.max_skew), observed }
+  limit = end_of(at.wall + cluster.max_skew)
+  Transaction { gateway, at, limit, observed, promised: proof_only(promised) }
 }
 
 // Where versions are still in doubt on this node.
@@ -82,6 +113,7 @@ fn Transaction.window_through(self, observed: Timestamp) -> Window {
 pub fn Transaction.read(edit self, key: Key, edit cluster: Cluster) -> Read {
   claim cluster.has_only_aged(old cluster)
   claim if fails { identical(self, old self) }
+  claim if (old self).is_sound(old cluster) { @is_sound(cluster) }
   claim if (old cluster).nodes.has(key.node)
       and (every earlier in old @reads { (old cluster).nodes.has(earlier.node) }) {
     succeeds
@@ -171,10 +203,19 @@ pub fn Transaction.commit(edit self, edit cluster: Cluster) -> Recheck {
     }
   }
 
+  claim cluster.builds_on(old cluster)
+  claim if (old self).is_sound(old cluster) { @is_sound(cluster) }
+
   cluster.check_up(@gateway)
   cluster.witness(@gateway, @highest_involved(cluster))
   at = cluster.issue(@gateway)
   prove cluster.has_only_aged(old cluster)
+  prove every key: Key {
+    if @reads.has(key) or @writes.has(key) {
+      (old cluster).nodes.get(key.node) is some(node) and node.latest < at
+    }
+  }
+
   prove every key in @reads {
     every version in cluster.versions(key) { version.at < at }
   }
@@ -184,6 +225,9 @@ pub fn Transaction.commit(edit self, edit cluster: Cluster) -> Recheck {
   }
 
   recheck = @advance(at, edit cluster)
+  prove cluster.has_only_aged(old cluster)
+  prove cluster.has_kept_time_since(old cluster)
+  prove if (old self).is_sound(old cluster) { @is_sound(cluster) }
   if recheck.change is none { cluster.apply(Commit { at, writes: @writes }) }
   recheck
 }
