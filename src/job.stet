@@ -11,6 +11,17 @@ pub type Job { name: Text, pub readonly transaction: Transaction, operations: Li
 data MustRestart { at: Timestamp }
 
 pub fn Job.begin(name: Str, gateway: Str, edit cluster: Cluster, edit out: Transcript) -> Job {
+  claim succeeds == (old cluster).nodes.has(gateway)
+  claim cluster.has_only_aged(old cluster)
+  claim if succeeds {
+    result.transaction.gateway == gateway and result.transaction.is_sound(cluster)
+  }
+
+  // Rule 1: it's owed all that has been committed.
+  claim if succeeds and (old cluster).is_skew_within_limit() {
+    every key: Key { result.transaction.owed(key) == (old cluster).versions(key) }
+  }
+
   transaction = Transaction.begin(gateway, edit cluster)
   out.began(name, transaction, cluster)
   out.window_left(transaction, cluster)
@@ -19,6 +30,17 @@ pub fn Job.begin(name: Str, gateway: Str, edit cluster: Cluster, edit out: Trans
 
 // If a node that it needs is down, it fails, and the operation is no part of the job.
 pub fn Job.perform(edit self, operation: Operation, edit cluster: Cluster, edit out: Transcript) {
+  claim cluster.has_only_aged(old cluster)
+  claim if (old @transaction).is_sound(old cluster) { @transaction.is_sound(cluster) }
+
+  // Rule 2.
+  claim if Transcript.restarted never called {
+    @transaction.has_only_advanced(old @transaction, old cluster)
+  }
+
+  // A restart closes the window on the node that caused it.
+  claim if Transcript.restarted called { @transaction.window_on(operation.key().node).is_empty() }
+
   var restart_at: Timestamp? = none
   @attempt(operation, edit cluster, edit out) catch MustRestart(restart) { restart_at = restart.at }
   @operations.push(operation)
@@ -27,8 +49,21 @@ pub fn Job.perform(edit self, operation: Operation, edit cluster: Cluster, edit 
 }
 
 pub fn Job.commit(edit self, edit cluster: Cluster, edit out: Transcript) {
+  claim cluster.builds_on(old cluster)
+  claim if fails { cluster.has_only_aged(old cluster) }
+  claim if (old @transaction).is_sound(old cluster) { @transaction.is_sound(cluster) }
+
+  // Rule 2.
+  claim if Transcript.restarted never called {
+    @transaction.has_only_advanced(old @transaction, old cluster)
+  }
+
   // A job that only read has seen one moment of the catalog, and can end there.
   while not @transaction.writes.is_empty() {
+    invariant cluster.has_only_aged(old cluster)
+    invariant if (old @transaction).is_sound(old cluster) { @transaction.is_sound(cluster) }
+    invariant if Transcript.restarted never called { identical(self, old self) }
+
     recheck = @transaction.commit(edit cluster)
     out.rechecked(@name, recheck)
     if recheck.change is none { break }
@@ -39,11 +74,27 @@ pub fn Job.commit(edit self, edit cluster: Cluster, edit out: Transcript) {
 }
 
 fn Job.restart(edit self, first: Timestamp, edit cluster: Cluster, edit out: Transcript) {
+  claim cluster.has_only_aged(old cluster)
+  claim if (old @transaction).is_sound(old cluster) { @transaction.is_sound(cluster) }
+  claim Transcript.restarted called
+  claim @transaction.at >= first
+  claim @transaction.keeps_visits(old @transaction)
+
   var next: Timestamp? = first
   while next.take() is some(at) {
+    invariant cluster.has_only_aged(old cluster)
+    invariant if (old @transaction).is_sound(old cluster) { @transaction.is_sound(cluster) }
+    invariant @transaction.keeps_visits(old @transaction)
+    invariant next == first or (@transaction.at >= first and Transcript.restarted called)
+
     @transaction.restart(at)
     out.restarted(@name, at, @operations.size)
     for operation in copy @operations {
+      invariant cluster.has_only_aged(old cluster)
+      invariant if (old @transaction).is_sound(old cluster) { @transaction.is_sound(cluster) }
+      invariant @transaction.keeps_visits(old @transaction)
+      invariant @transaction.at >= first
+
       @attempt(operation, edit cluster, edit out) catch MustRestart(restart) {
         next = restart.at
         break
@@ -53,6 +104,14 @@ fn Job.restart(edit self, first: Timestamp, edit cluster: Cluster, edit out: Tra
 }
 
 fn Job.attempt(edit self, operation: Operation, edit cluster: Cluster, edit out: Transcript) {
+  claim cluster.has_only_aged(old cluster)
+  claim if (old @transaction).is_sound(old cluster) { @transaction.is_sound(cluster) }
+  claim @transaction.has_only_advanced(old @transaction, old cluster)
+  claim @transaction.keeps_visits(old @transaction)
+  claim if fails MustRestart(restart) {
+    @transaction.observed.get(operation.key().node) == restart.at
+  }
+
   match operation {
     :get(key) => _ = @get(key, edit cluster, edit out)
     :put(key, value) => @write(key, value, edit out)
@@ -70,6 +129,12 @@ fn Job.write(edit self, key: Key, value: Text?, edit out: Transcript) {
 }
 
 fn Job.get(edit self, key: Key, edit cluster: Cluster, edit out: Transcript) -> Text? {
+  claim cluster.has_only_aged(old cluster)
+  claim if (old @transaction).is_sound(old cluster) { @transaction.is_sound(cluster) }
+  claim @transaction.has_only_advanced(old @transaction, old cluster)
+  claim @transaction.keeps_visits(old @transaction)
+  claim if fails MustRestart(restart) { @transaction.observed.get(key.node) == restart.at }
+
   if @transaction.writes.get(key) is some(value) {
     out.got_own_write(key, value)
     return value

@@ -3,6 +3,12 @@ import ./record { Key }
 
 pub type Operation = get(Key) | put(Key, Text) | append(Key, Text) | delete(Key)
 
+pub spec fn Operation.key(self) -> Key {
+  match self {
+    :get(key) | :put(key, _) | :append(key, _) | :delete(key) => key
+  }
+}
+
 pub type Step =
   | tick(Int)
   | drift(node: Text, by: Int)

@@ -55,6 +55,16 @@ pub spec fn Transaction.reads_hold_until(self, to: Timestamp, cluster: Cluster) 
   }
 }
 
+// Rule 2: it has kept all its reads since `before`, and has moved only if they were unchanged.
+pub spec fn Transaction.has_only_advanced(self, before: Transaction, cluster: Cluster) -> Bool {
+  (every key in before.reads { @reads.has(key) })
+    and (@at == before.at or (@at > before.at and before.reads_hold_until(@at, cluster)))
+}
+
+pub spec fn Transaction.keeps_visits(self, before: Transaction) -> Bool {
+  every node, at in before.observed { @observed.get(node) == at }
+}
+
 // The versions of this key that rule 1 promises it.
 pub spec fn Transaction.owed(self, key: Key) -> [Version] {
   if @promised is some(cluster) { cluster.versions(key) } else { [] }
@@ -113,6 +123,7 @@ fn Transaction.window_through(self, observed: Timestamp) -> Window {
 pub fn Transaction.read(edit self, key: Key, edit cluster: Cluster) -> Read {
   claim cluster.has_only_aged(old cluster)
   claim if fails { identical(self, old self) }
+  claim @keeps_visits(old self)
   claim if (old self).is_sound(old cluster) { @is_sound(cluster) }
   claim if (old cluster).nodes.has(key.node)
       and (every earlier in old @reads { (old cluster).nodes.has(earlier.node) }) {
@@ -135,8 +146,7 @@ pub fn Transaction.read(edit self, key: Key, edit cluster: Cluster) -> Read {
   }
 
   // Rule 2.
-  claim @at == old @at or (@at > old @at and (old self).reads_hold_until(@at, old cluster))
-  claim every earlier in old @reads { @reads.has(earlier) }
+  claim @has_only_advanced(old self, old cluster)
   claim if succeeds and not result.needs_restart() {
     @reads.has(key) and cluster.nodes[key.node].latest >= @at
   }
@@ -204,6 +214,7 @@ pub fn Transaction.commit(edit self, edit cluster: Cluster) -> Recheck {
   }
 
   claim cluster.builds_on(old cluster)
+  claim if succeeds { result.to > old @at }
   claim if (old self).is_sound(old cluster) { @is_sound(cluster) }
 
   cluster.check_up(@gateway)
