@@ -1,6 +1,6 @@
 // The nodes that are up, their clocks, and the records that they have yet to save.
 import ./clocks { Clocks }
-import ./history { History, Version }
+import ./history { History, Version, is_newest }
 import ./node { Node }
 import ./record { Commit, Key, Record }
 import ./timestamp { Millis, Timestamp }
@@ -48,6 +48,16 @@ pub spec fn Cluster.versions(self, key: Key) -> [Version] {
 
   node = @last_known(key.node) else return []
   node.history(key).versions
+}
+
+// The catalog as of `at`.
+pub spec fn Cluster.version_at(self, key: Key, at: Timestamp) -> Version? {
+  claim is_newest(result, @versions(key), at)
+  claim every found: Version? {
+    if is_newest(found, @versions(key), at) { found == result }
+  }
+
+  (try @last_known(key.node)).history(key).version_at(at)
 }
 
 pub spec fn Cluster.has_reached(self, name: Text, at: Timestamp) -> Bool {

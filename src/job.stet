@@ -2,6 +2,7 @@
 import ./cluster { Cluster }
 import ./record { Key }
 import ./script { Operation }
+import ./serial { bytes_of, has_run, value_after }
 import ./timestamp { Timestamp }
 import ./transaction { Transaction }
 import ./transcript { Transcript }
@@ -10,11 +11,16 @@ pub type Job { name: Text, pub readonly transaction: Transaction, operations: Li
 
 data MustRestart { at: Timestamp }
 
+// What stays true of a job for as long as it's open.
+pub spec fn Job.is_sound(self, cluster: Cluster) -> Bool {
+  @transaction.is_sound(cluster) and has_run(@transaction, @operations, cluster)
+}
+
 pub fn Job.begin(name: Str, gateway: Str, edit cluster: Cluster, edit out: Transcript) -> Job {
   claim succeeds == (old cluster).nodes.has(gateway)
   claim cluster.has_only_aged(old cluster)
   claim if succeeds {
-    result.transaction.gateway == gateway and result.transaction.is_sound(cluster)
+    result.transaction.gateway == gateway and result.is_sound(cluster)
   }
 
   // Rule 1: it's owed all that has been committed.
@@ -31,7 +37,7 @@ pub fn Job.begin(name: Str, gateway: Str, edit cluster: Cluster, edit out: Trans
 // If a node that it needs is down, it fails, and the operation is no part of the job.
 pub fn Job.perform(edit self, operation: Operation, edit cluster: Cluster, edit out: Transcript) {
   claim cluster.has_only_aged(old cluster)
-  claim if (old @transaction).is_sound(old cluster) { @transaction.is_sound(cluster) }
+  claim @transaction.continues(old @transaction, old cluster, cluster)
 
   // Rule 2.
   claim if Transcript.restarted never called {
@@ -40,6 +46,17 @@ pub fn Job.perform(edit self, operation: Operation, edit cluster: Cluster, edit 
 
   // A restart closes the window on the node that caused it.
   claim if Transcript.restarted called { @transaction.window_on(operation.key().node).is_empty() }
+
+  // It's refused only for a node that's down, and never partway through a restart.
+  claim if (old self).is_sound(old cluster) {
+    @is_sound(cluster)
+      and if succeeds {
+        @operations == old @operations + [operation]
+      } else {
+        identical(self, old self)
+          and not (cluster.nodes.has(operation.key().node) and @transaction.can_recheck(cluster))
+      }
+  }
 
   var restart_at: Timestamp? = none
   @attempt(operation, edit cluster, edit out) catch MustRestart(restart) { restart_at = restart.at }
@@ -51,20 +68,49 @@ pub fn Job.perform(edit self, operation: Operation, edit cluster: Cluster, edit 
 pub fn Job.commit(edit self, edit cluster: Cluster, edit out: Transcript) {
   claim cluster.builds_on(old cluster)
   claim if fails { cluster.has_only_aged(old cluster) }
-  claim if (old @transaction).is_sound(old cluster) { @transaction.is_sound(cluster) }
+  claim @transaction.continues(old @transaction, old cluster, cluster)
 
   // Rule 2.
   claim if Transcript.restarted never called {
     @transaction.has_only_advanced(old @transaction, old cluster)
   }
 
+  // Rule 4: it writes just what its operations would if they ran alone, after every other commit.
+  claim if succeeds and (old self).is_sound(old cluster) {
+    serial.has_committed(@operations, @transaction.at, old cluster, cluster)
+  }
+
+  claim if fails and (old self).is_sound(old cluster) {
+    identical(self, old self) and not @transaction.can_commit(cluster)
+  }
+
   // A job that only read has seen one moment of the catalog, and can end there.
   while not @transaction.writes.is_empty() {
     invariant cluster.has_only_aged(old cluster)
-    invariant if (old @transaction).is_sound(old cluster) { @transaction.is_sound(cluster) }
+    invariant @transaction.continues(old @transaction, old cluster, cluster)
     invariant if Transcript.restarted never called { identical(self, old self) }
+    invariant if (old self).is_sound(old cluster) {
+      has_run(@transaction, @operations, cluster)
+        and (identical(self, old self) or (old @transaction).can_commit(old cluster))
+    }
 
+    prove if (old self).is_sound(old cluster) and (old @transaction).can_commit(old cluster) {
+      @transaction.can_commit(cluster)
+    }
+
+    spec before = @transaction
+    spec was = cluster
     recheck = @transaction.commit(edit cluster)
+    prove if recheck.change is none and (old self).is_sound(old cluster) {
+      serial.has_committed(@operations, @transaction.at, old cluster, cluster)
+    } by {
+      prove every key, value in before.writes {
+        bytes_of(value) == value_after(@operations, key, was.versions(key).last())
+      } by {
+        serial.writes_are_current(before, @operations, was, key)
+      }
+    }
+
     out.rechecked(@name, recheck)
     if recheck.change is none { break }
     @restart(recheck.to, edit cluster, edit out)
@@ -75,25 +121,36 @@ pub fn Job.commit(edit self, edit cluster: Cluster, edit out: Transcript) {
 
 fn Job.restart(edit self, first: Timestamp, edit cluster: Cluster, edit out: Transcript) {
   claim cluster.has_only_aged(old cluster)
-  claim if (old @transaction).is_sound(old cluster) { @transaction.is_sound(cluster) }
+  claim @transaction.continues(old @transaction, old cluster, cluster)
   claim Transcript.restarted called
   claim @transaction.at >= first
-  claim @transaction.keeps_visits(old @transaction)
+  claim if succeeds { has_run(@transaction, @operations, cluster) }
+  claim if every key: Key {
+    if serial.reads(@operations, key) { (old cluster).nodes.has(key.node) }
+  } {
+    succeeds
+  }
 
   var next: Timestamp? = first
   while next.take() is some(at) {
     invariant cluster.has_only_aged(old cluster)
-    invariant if (old @transaction).is_sound(old cluster) { @transaction.is_sound(cluster) }
-    invariant @transaction.keeps_visits(old @transaction)
+    invariant @transaction.continues(old @transaction, old cluster, cluster)
     invariant next == first or (@transaction.at >= first and Transcript.restarted called)
+    invariant next is not none or has_run(@transaction, @operations, cluster)
 
     @transaction.restart(at)
     out.restarted(@name, at, @operations.size)
-    for operation in copy @operations {
+    for done, operation in copy @operations {
       invariant cluster.has_only_aged(old cluster)
-      invariant if (old @transaction).is_sound(old cluster) { @transaction.is_sound(cluster) }
-      invariant @transaction.keeps_visits(old @transaction)
+      invariant @transaction.continues(old @transaction, old cluster, cluster)
       invariant @transaction.at >= first
+      invariant has_run(@transaction, @operations[..done], cluster)
+
+      prove every key: Key {
+        if serial.reads(@operations[..done + 1], key) { serial.reads(@operations, key) }
+      } by {
+        serial.reads_only_grow(@operations, done + 1, key)
+      }
 
       @attempt(operation, edit cluster, edit out) catch MustRestart(restart) {
         next = restart.at
@@ -103,13 +160,35 @@ fn Job.restart(edit self, first: Timestamp, edit cluster: Cluster, edit out: Tra
   }
 }
 
+// How a read that's sent back leaves it: ready to restart at the far end of that node's window.
+spec fn Job.must_restart(self, at: Timestamp, key: Key, cluster: Cluster) -> Bool {
+  @transaction.observed.get(key.node) == at
+    and cluster.nodes.has(key.node)
+    and @transaction.can_recheck(cluster)
+}
+
+// Whether reading this key may need a node that's down.
+spec fn Job.is_blocked(self, key: Key, cluster: Cluster) -> Bool {
+  not @transaction.writes.has(key)
+    and not (cluster.nodes.has(key.node) and @transaction.can_recheck(cluster))
+}
+
 fn Job.attempt(edit self, operation: Operation, edit cluster: Cluster, edit out: Transcript) {
   claim cluster.has_only_aged(old cluster)
-  claim if (old @transaction).is_sound(old cluster) { @transaction.is_sound(cluster) }
+  claim @transaction.continues(old @transaction, old cluster, cluster)
   claim @transaction.has_only_advanced(old @transaction, old cluster)
-  claim @transaction.keeps_visits(old @transaction)
   claim if fails MustRestart(restart) {
-    @transaction.observed.get(operation.key().node) == restart.at
+    @must_restart(restart.at, operation.key(), cluster) and operation is :get(_) | :append(_, _)
+  } else if fails {
+    identical(self, old self)
+      and @is_blocked(operation.key(), cluster)
+      and operation is :get(_) | :append(_, _)
+  }
+
+  claim every done: [Operation] {
+    if succeeds and has_run(old @transaction, done, old cluster) {
+      has_run(@transaction, done + [operation], cluster)
+    }
   }
 
   match operation {
@@ -130,10 +209,27 @@ fn Job.write(edit self, key: Key, value: Text?, edit out: Transcript) {
 
 fn Job.get(edit self, key: Key, edit cluster: Cluster, edit out: Transcript) -> Text? {
   claim cluster.has_only_aged(old cluster)
-  claim if (old @transaction).is_sound(old cluster) { @transaction.is_sound(cluster) }
+  claim @transaction.continues(old @transaction, old cluster, cluster)
   claim @transaction.has_only_advanced(old @transaction, old cluster)
-  claim @transaction.keeps_visits(old @transaction)
-  claim if fails MustRestart(restart) { @transaction.observed.get(key.node) == restart.at }
+  claim if fails MustRestart(restart) {
+    @must_restart(restart.at, key, cluster)
+  } else if fails {
+    identical(self, old self) and @is_blocked(key, cluster)
+  }
+
+  claim every other: Key {
+    @transaction.reads.has(other)
+      == ((old @transaction).reads.has(other)
+        or (other == key and succeeds and not @transaction.writes.has(key)))
+  }
+
+  claim if succeeds {
+    if @transaction.writes.get(key) is some(own) {
+      result == own
+    } else {
+      bytes_of(result) == serial.value_of(cluster.version_at(key, @transaction.at))
+    }
+  }
 
   if @transaction.writes.get(key) is some(value) {
     out.got_own_write(key, value)

@@ -55,14 +55,41 @@ pub spec fn Transaction.reads_hold_until(self, to: Timestamp, cluster: Cluster) 
   }
 }
 
-// Rule 2: it has kept all its reads since `before`, and has moved only if they were unchanged.
-pub spec fn Transaction.has_only_advanced(self, before: Transaction, cluster: Cluster) -> Bool {
-  (every key in before.reads { @reads.has(key) })
-    and (@at == before.at or (@at > before.at and before.reads_hold_until(@at, cluster)))
+// The key's version as of its timestamp, or none if it hasn't read that key.
+pub spec fn Transaction.version_read(self, key: Key, cluster: Cluster) -> Version? {
+  if @reads.has(key) { cluster.version_at(key, @at) } else { none }
 }
 
-pub spec fn Transaction.keeps_visits(self, before: Transaction) -> Bool {
-  every node, at in before.observed { @observed.get(node) == at }
+// Rule 2: it has moved from `before` only if those reads were unchanged, and they all still stand.
+pub spec fn Transaction.has_only_advanced(self, before: Transaction, cluster: Cluster) -> Bool {
+  (@at == before.at or (@at > before.at and before.reads_hold_until(@at, cluster)))
+    and every key in before.reads {
+      @reads.has(key) and cluster.version_at(key, @at) == cluster.version_at(key, before.at)
+    }
+}
+
+// What even a restart keeps: the ends of its windows, what it's owed, and that it's sound.
+pub spec fn Transaction.continues(
+  self,
+  before: Transaction,
+  was: Cluster,
+  cluster: Cluster,
+) -> Bool {
+  @gateway == before.gateway
+    and @limit == before.limit
+    and identical(@promised, before.promised)
+    and (every node, at in before.observed { @observed.get(node) == at })
+    and if before.is_sound(was) { @is_sound(cluster) }
+}
+
+pub spec fn Transaction.can_recheck(self, cluster: Cluster) -> Bool {
+  every key in @reads { cluster.nodes.has(key.node) }
+}
+
+pub spec fn Transaction.can_commit(self, cluster: Cluster) -> Bool {
+  cluster.nodes.has(@gateway)
+    and @can_recheck(cluster)
+    and every key, _ in @writes { cluster.nodes.has(key.node) }
 }
 
 // The versions of this key that rule 1 promises it.
@@ -123,8 +150,7 @@ fn Transaction.window_through(self, observed: Timestamp) -> Window {
 pub fn Transaction.read(edit self, key: Key, edit cluster: Cluster) -> Read {
   claim cluster.has_only_aged(old cluster)
   claim if fails { identical(self, old self) }
-  claim @keeps_visits(old self)
-  claim if (old self).is_sound(old cluster) { @is_sound(cluster) }
+  claim @continues(old self, old cluster, cluster)
   claim if (old cluster).nodes.has(key.node)
       and (every earlier in old @reads { (old cluster).nodes.has(earlier.node) }) {
     succeeds
@@ -147,6 +173,11 @@ pub fn Transaction.read(edit self, key: Key, edit cluster: Cluster) -> Read {
 
   // Rule 2.
   claim @has_only_advanced(old self, old cluster)
+  claim every other: Key {
+    @reads.has(other)
+      == ((old @reads).has(other) or (other == key and succeeds and not result.needs_restart()))
+  }
+
   claim if succeeds and not result.needs_restart() {
     @reads.has(key) and cluster.nodes[key.node].latest >= @at
   }
@@ -154,6 +185,8 @@ pub fn Transaction.read(edit self, key: Key, edit cluster: Cluster) -> Read {
   // It isn't sent back without a reason.
   claim if succeeds and result.needs_restart() {
     result.version is some(doubtful)
+      and cluster.nodes.has(key.node)
+      and @can_recheck(cluster)
       and @must_see(key.node, doubtful.at)
       and not (old self).reads_hold_until(doubtful.at, old cluster)
   }
@@ -183,10 +216,7 @@ pub fn Transaction.write(edit self, key: Key, take value: Text?) { @writes[key] 
 // Advances to a new timestamp and applies the writes there, unless the recheck finds a change.
 pub fn Transaction.commit(edit self, edit cluster: Cluster) -> Recheck {
   claim @limit == old @limit and identical(@observed, old @observed)
-  claim succeeds
-    == ((old cluster).nodes.has(@gateway)
-      and (every key in @reads { (old cluster).nodes.has(key.node) })
-      and every key, _ in @writes { (old cluster).nodes.has(key.node) })
+  claim succeeds == @can_commit(old cluster)
 
   // Rules 2 and 4: it commits just if all that it read is unchanged, and then with all its writes.
   claim if succeeds {
@@ -215,7 +245,7 @@ pub fn Transaction.commit(edit self, edit cluster: Cluster) -> Recheck {
 
   claim cluster.builds_on(old cluster)
   claim if succeeds { result.to > old @at }
-  claim if (old self).is_sound(old cluster) { @is_sound(cluster) }
+  claim @continues(old self, old cluster, cluster)
 
   cluster.check_up(@gateway)
   cluster.witness(@gateway, @highest_involved(cluster))
@@ -266,7 +296,7 @@ fn Transaction.highest_involved(self, cluster: Cluster) -> Timestamp {
 // The only way that the timestamp moves, short of a restart.
 fn Transaction.advance(edit self, to: Timestamp, edit cluster: Cluster) -> Recheck {
   claim cluster.has_only_aged(old cluster)
-  claim if every key in old @reads { (old cluster).nodes.has(key.node) } { succeeds }
+  claim succeeds == @can_recheck(old cluster)
   claim if succeeds { result.to == to }
   claim (succeeds and result.change is none) == (old self).reads_hold_until(to, old cluster)
   claim if succeeds and result.change is none {
