@@ -209,6 +209,8 @@ pub fn Cluster.start(edit self, take recovered: Node) {
 // Returns what has to be saved, in order, before anyone is told of the work since the last call.
 // Ceilings come first, so that no commit outlives the promises that protect its reads.
 pub fn Cluster.take_saves(edit self) -> List<Save> {
+  claim @has_kept_time_since(old self)
+    and every key: Key { @versions(key) == (old self).versions(key) }
   claim every name, node in old @nodes {
     node.latest <= node.ceiling
       or any save in result { save.node == name and node.latest <= save.record.at() }

@@ -16,6 +16,20 @@ pub spec fn Job.is_sound(self, cluster: Cluster) -> Bool {
   @transaction.is_sound(cluster) and has_run(@transaction, @operations, cluster)
 }
 
+// Rule 4: whatever other jobs commit, and whichever nodes are killed, what it has read still
+// stands.
+pub proof fn stays_sound(job: Job, before: Cluster, after: Cluster) {
+  about job.is_sound(before), after.builds_on(before)
+
+  require job.is_sound(before), after.builds_on(before)
+
+  claim every key in job.transaction.reads {
+    after.version_at(key, job.transaction.at) == before.version_at(key, job.transaction.at)
+  }
+
+  claim job.is_sound(after)
+}
+
 pub fn Job.begin(name: Str, gateway: Str, edit cluster: Cluster, edit out: Transcript) -> Job {
   claim succeeds == (old cluster).nodes.has(gateway)
   claim cluster.has_only_aged(old cluster)
@@ -229,6 +243,15 @@ fn Job.get(edit self, key: Key, edit cluster: Cluster, edit out: Transcript) -> 
     } else {
       bytes_of(result) == serial.value_of(cluster.version_at(key, @transaction.at))
     }
+  }
+
+  // Rule 1, where it leaves the engine: the transcript gets no version older than one that's owed.
+  claim if succeeds and not @transaction.writes.has(key) {
+    last Transcript.got(_, key, shown) returned _
+      and shown == cluster.version_at(key, @transaction.at)
+      and if (old @transaction).is_sound(old cluster) {
+        every owed in @transaction.owed(key) { shown is some(version) and version.at >= owed.at }
+      }
   }
 
   if @transaction.writes.get(key) is some(value) {

@@ -1,10 +1,11 @@
 // Carries out a script's steps. It touches no files: each step returns what has to be saved.
 import ./clocks { ClockOutOfRange }
 import ./cluster { Cluster, NodeDown, Save }
-import ./job { Job }
+import ./job { Job, stays_sound }
 import ./node { Node }
 import ./script { Line, Step }
 import ./transcript { Transcript }
+import ./record
 
 pub type Runner { cluster: Cluster, jobs: Map<Text, Job> = Map() }
 
@@ -13,7 +14,20 @@ pub data Outcome { saves: List<Save>, text: Text, was_refused: Bool }
 
 data Refusal { reason: Text }
 
-pub fn Runner.new(take cluster: Cluster) -> Runner { Runner { cluster } }
+pub spec fn Runner.is_sound(self) -> Bool {
+  every _, job in @jobs { job.is_sound(@cluster) }
+}
+
+// What every step keeps, and so what a whole script does.
+spec fn Runner.follows(self, before: Runner) -> Bool {
+  @cluster.builds_on(before.cluster) and if before.is_sound() { @is_sound() }
+}
+
+pub fn Runner.new(take cluster: Cluster) -> Runner {
+  claim result.is_sound()
+
+  Runner { cluster }
+}
 
 // The node whose log has to be loaded for this step, if there is one.
 pub fn Runner.node_to_load(self, step: Step) -> Text? {
@@ -21,6 +35,22 @@ pub fn Runner.node_to_load(self, step: Step) -> Text? {
 }
 
 pub fn Runner.run(edit self, line: Line, take loaded: Node?) -> Outcome {
+  // That the files restore a node is only tested.
+  claim if (if old loaded is some(node) { (old @cluster).is_restored_by(node) }) {
+    @follows(old self)
+  }
+
+  // Rule 1: a job is owed all that was committed before it began, for as long as it's open.
+  claim every name, job in @jobs {
+    every key: record.Key {
+      if (old @jobs).get(name) is some(earlier) {
+        job.transaction.owed(key) == earlier.transaction.owed(key)
+      } else if (old @cluster).is_skew_within_limit() {
+        job.transaction.owed(key) == (old @cluster).versions(key)
+      }
+    }
+  }
+
   var out = Transcript(), was_refused = false
   @carry_out(line.step, loaded, edit out) catch failure {
     reason = match failure {
@@ -33,7 +63,11 @@ pub fn Runner.run(edit self, line: Line, take loaded: Node?) -> Outcome {
     was_refused = true
   }
 
-  Outcome { saves: @cluster.take_saves(), text: "> {line.text}\n{out.text}", was_refused }
+  spec stepped = @cluster
+  saves = @cluster.take_saves()
+  prove @cluster.builds_on(stepped)
+  prove if stepped.builds_on(old @cluster) { @cluster.builds_on(old @cluster) }
+  Outcome { saves, text: "> {line.text}\n{out.text}", was_refused }
 }
 
 // The end of the transcript.
@@ -42,6 +76,16 @@ pub fn Runner.finish(take self) -> Text {
 }
 
 fn Runner.carry_out(edit self, step: Step, take loaded: Node?, edit out: Transcript) {
+  claim if (if old loaded is some(node) { (old @cluster).is_restored_by(node) }) {
+    @cluster.builds_on(old @cluster)
+  }
+
+  claim if (old self).is_sound() {
+    every name, job in @jobs {
+      job.is_sound(@cluster) or ((old @jobs).get(name) is some(earlier) and identical(job, earlier))
+    }
+  }
+
   match step {
     :tick(by) => @move_clocks(@cluster.clocks.readings.keys(), by, edit out)
     :drift(node, by) => @move_clocks([node], by, edit out)
@@ -79,6 +123,15 @@ fn Runner.move_clocks(edit self, nodes: [Text], by: Int, edit out: Transcript) {
 }
 
 fn Runner.kill(edit self, node: Str, edit out: Transcript) {
+  // It aborts just the jobs that began there, and leaves the others as they were.
+  claim every name: Text {
+    if (old @jobs).get(name) is some(job) and (fails or job.transaction.gateway != node) {
+      @jobs.get(name) is some(kept) and identical(kept, job)
+    } else {
+      not @jobs.has(name)
+    }
+  }
+
   @cluster.kill(node)
   out.say("{node} is down")
   for name in @jobs.keys().sorted() {
