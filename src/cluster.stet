@@ -82,6 +82,32 @@ pub spec fn Cluster.builds_on(self, before: Cluster) -> Bool {
   }
 }
 
+// Rules 3 and 5: whether `saves` has each version and ceiling that's new since `before`.
+pub spec fn Cluster.is_recorded_by(self, saves: [Save], before: Cluster) -> Bool {
+  has_versions = every key: Key {
+    every version in @versions(key) {
+      before.versions(key).has(version) or any save in saves { save.holds(key, version) }
+    }
+  }
+
+  has_versions and every name, node in @nodes {
+    if before.nodes.get(name) is some(earlier) and node.ceiling != earlier.ceiling {
+      any save in saves { save.node == name and save.record.at() == node.ceiling }
+    }
+  }
+}
+
+pub spec fn Save.holds(self, key: Key, version: Version) -> Bool {
+  @node == key.node
+    and @record is :commit(commit)
+    and commit.writes.get(key) is some(value)
+    and version == Version { at: commit.at, value }
+}
+
+pub spec fn Cluster.has_queued_all_since(self, before: Cluster) -> Bool {
+  @is_recorded_by(@unsaved_commits, before)
+}
+
 // What the files have to give back: the versions that the node had, and no lower a timestamp.
 pub spec fn Cluster.is_restored_by(self, recovered: Node) -> Bool {
   @last_known(recovered.name) is some(node) and node.latest <= recovered.latest and every key: Key {
@@ -101,6 +127,7 @@ pub spec fn Cluster.has_only_aged(self, before: Cluster) -> Bool {
       @nodes.get(name) is some(now)
         and now.latest >= node.latest
         and now.last_commit == node.last_commit
+        and now.ceiling == node.ceiling
     }
 }
 
@@ -142,6 +169,7 @@ pub fn Cluster.witness(edit self, node: Str, at: Timestamp) {
 // arrive in timestamp order, so its last one tells which it has.
 pub fn Cluster.apply(edit self, commit: Commit) {
   require commit.at.wall <= @clocks.furthest
+  claim @has_queued_all_since(old self)
   claim @has_kept_time_since(old self)
   claim every key: Key {
     @versions(key)
@@ -160,6 +188,14 @@ pub fn Cluster.apply(edit self, commit: Commit) {
         } else {
           (old self).versions(key)
         }
+    }
+
+    invariant every other, now in @nodes {
+      (old @nodes).get(other) is some(earlier)
+        and (identical(now, earlier)
+          or (now.ceiling == max(earlier.ceiling, commit.at) and any save in @unsaved_commits {
+            save.node == other and save.record is :commit(saved) and identical(saved, commit)
+          }))
     }
 
     if node.last_commit < commit.at and commit.writes.any((key, _) => key.node == name) {
@@ -214,6 +250,11 @@ pub fn Cluster.take_saves(edit self) -> List<Save> {
   claim every name, node in old @nodes {
     node.latest <= node.ceiling
       or any save in result { save.node == name and node.latest <= save.record.at() }
+  }
+
+  claim every _, node in @nodes { node.latest <= node.ceiling }
+  claim every before: Cluster {
+    if (old self).has_queued_all_since(before) { @is_recorded_by(result, before) }
   }
 
   var saves = List<Save>()

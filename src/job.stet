@@ -80,7 +80,7 @@ pub fn Job.perform(edit self, operation: Operation, edit cluster: Cluster, edit 
 }
 
 pub fn Job.commit(edit self, edit cluster: Cluster, edit out: Transcript) {
-  claim cluster.builds_on(old cluster)
+  claim cluster.builds_on(old cluster) and cluster.has_queued_all_since(old cluster)
   claim if fails { cluster.has_only_aged(old cluster) }
   claim @transaction.continues(old @transaction, old cluster, cluster)
 

@@ -40,7 +40,11 @@ fn read_script(file: Path?) -> Text {
 // Returns whether the step was refused.
 fn run_line(line: script.Line, edit runner: Runner, edit opened: store.Store) -> Bool {
   // Nothing is acknowledged before it's saved.
-  claim before io.write_stdout(_) { store.Store.save returned _ }
+  claim before io.write_stdout(_) {
+    last Runner.run returned outcome
+      and last store.Store.save(_, saves) returned _
+      and identical(saves, outcome.saves[..])
+  }
 
   loaded = if runner.node_to_load(line.step) is some(name) {
     some(opened.load_node(name))

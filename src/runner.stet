@@ -37,8 +37,11 @@ pub fn Runner.node_to_load(self, step: Step) -> Text? {
 pub fn Runner.run(edit self, line: Line, take loaded: Node?) -> Outcome {
   // That the files restore a node is only tested.
   claim if (if old loaded is some(node) { (old @cluster).is_restored_by(node) }) {
-    @follows(old self)
+    @follows(old self) and @cluster.is_recorded_by(result.saves, old @cluster)
   }
+
+  // Rule 3: no node is left with a timestamp above its ceiling.
+  claim every _, node in @cluster.nodes { node.latest <= node.ceiling }
 
   // Rule 1: a job is owed all that was committed before it began, for as long as it's open.
   claim every name, job in @jobs {
@@ -77,7 +80,7 @@ pub fn Runner.finish(take self) -> Text {
 
 fn Runner.carry_out(edit self, step: Step, take loaded: Node?, edit out: Transcript) {
   claim if (if old loaded is some(node) { (old @cluster).is_restored_by(node) }) {
-    @cluster.builds_on(old @cluster)
+    @cluster.builds_on(old @cluster) and @cluster.has_queued_all_since(old @cluster)
   }
 
   claim if (old self).is_sound() {

@@ -243,7 +243,7 @@ pub fn Transaction.commit(edit self, edit cluster: Cluster) -> Recheck {
     }
   }
 
-  claim cluster.builds_on(old cluster)
+  claim cluster.builds_on(old cluster) and cluster.has_queued_all_since(old cluster)
   claim if succeeds { result.to > old @at }
   claim @continues(old self, old cluster, cluster)
 
