@@ -4,8 +4,8 @@ import io
 import json { Json }
 import server/wal
 import ./cluster { Cluster, Save }
-import ./node { Node }
-import ./record { Commit, Record }
+import ./node { Node, versions_in }
+import ./record { Commit, Key, Record }
 import ./timestamp { Millis }
 
 const name_characters = ascii_set_where(c => c is 'a'..='z' | '0'..='9' | '-' | '_')
@@ -97,7 +97,18 @@ pub fn Store.recover(edit self) -> Cluster {
   cluster
 }
 
-pub fn Store.load_node(self, name: Str) -> Node { recover_node(name, @load_records(name)) }
+pub fn Store.load_node(self, name: Str) -> Node {
+  // Rules 3 and 5: the node has all that was read from its log.
+  claim if succeeds {
+    last Store.load_records(_, name) returned records
+      and (every record in records { record.at() <= result.latest })
+      and every key: Key {
+        if key.node == name { result.history(key).versions == versions_in(records, key) }
+      }
+  }
+
+  recover_node(name, @load_records(name))
+}
 
 fn recover_node(name: Str, records: [Record]) -> Node {
   Node.recover(name, records) catch _ { fail log_error(name, "its commits are out of order") }
@@ -121,6 +132,10 @@ fn Store.load_records(self, name: Str) -> List<Record> {
 
 // Each record is on disk before the next is begun.
 pub fn Store.save(edit self, saves: [Save]) {
+  claim if succeeds {
+    wal.BlockingLog.append.calls.size == saves.size and wal.BlockingLog.append never failed
+  }
+
   for save in saves {
     @logs[save.node].append(bytes.encode(save.record)) catch e {
       fail log_error(save.node, e.operator_message())
