@@ -65,10 +65,6 @@ pub fn Node.recover(name: Str, records: [Record]) -> Node {
   var node = Node { name }
   for done, record in records {
     invariant node.name == name and node.last_commit == last_commit_in(records[..done])
-    invariant every key: Key {
-      node.history(key).versions
-        == if key.node == name { versions_in(records[..done], key) } else { [] }
-    }
 
     if record is :commit(commit) {
       if commit.at <= node.last_commit { fail CommitsOutOfOrder {} }

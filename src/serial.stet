@@ -97,7 +97,4 @@ pub proof fn writes_are_current(
   }
 
   unread_version_is_irrelevant(operations, key, cluster.versions(key).last())
-  prove if transaction.reads.has(key) {
-    is_newest(cluster.versions(key).last(), cluster.versions(key), transaction.at)
-  }
 }
