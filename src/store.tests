@@ -1,0 +1,60 @@
+import system { FakeDisk }
+import ./helpers { a_x, b_x, stamp }
+import ./history { Version }
+
+with Fs, Disk, FileInfo, FileControl = FakeDisk.new()
+
+fn new_store() -> Store {
+  create("db", Layout { max_skew: 10, nodes: ["a", "b", "c"] })
+  var store = open("db")
+  _ = store.recover()
+  store
+}
+
+fn store_with(saves: [Save]) {
+  var store = new_store()
+  store.save(saves)
+}
+
+fn reopened() -> Store {
+  var store = open("db")
+  _ = store.recover()
+  store
+}
+
+fn commit_to(keys: [Key], wall: Int) -> Record {
+  :commit(Commit { at: stamp(wall), writes: Map.of(keys, key => (key, some("v"))) })
+}
+
+test "a commit that was cut off is finished in the logs, whether or not it's the latest" {
+  store_with([
+    Save { node: "c", record: commit_to([Key { node: "c", name: "x" }], each(1001, 1005, 1009)) },
+    Save { node: each("a", "b"), record: commit_to([a_x, b_x], 1005) },
+  ])
+
+  for _ in 0..2 {
+    store = reopened()
+    for key in [a_x, b_x] {
+      expect store.load_node(key.node).history(key).versions
+        == [Version { at: stamp(1005), value: "v" }]
+    }
+  }
+}
+
+test "a log whose commits are out of order stops the command" {
+  store_with([1005, 1004].map(wall => Save { node: "a", record: commit_to([a_x], wall) }))
+  expect reopened() fails StoreError { message: "node a: its commits are out of order" }
+}
+
+test "a record that can't be decoded isn't skipped" {
+  var store = new_store()
+  store.logs["a"].append("no record")
+  expect store.load_node("a") fails StoreError { .. }
+}
+
+test "a second user of a store fails at once" {
+  _first = new_store()
+  started = Clock.monotonic()
+  expect open("db") fails StoreError { message: "the store is in use" }
+  expect Clock.monotonic() - started < 100ms
+}
