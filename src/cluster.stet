@@ -64,6 +64,11 @@ pub spec fn Cluster.has_reached(self, name: Text, at: Timestamp) -> Bool {
   @last_known(name) is some(node) and at <= node.latest
 }
 
+// Whether `at` is above all that the node had used `before`, and now counts as used.
+pub spec fn Cluster.has_issued(self, name: Text, at: Timestamp, before: Cluster) -> Bool {
+  @has_reached(name, at) and not before.has_reached(name, at)
+}
+
 // Rule 3: no node's timestamps have gone back.
 pub spec fn Cluster.has_kept_time_since(self, before: Cluster) -> Bool {
   every name: Text {

@@ -16,8 +16,7 @@ pub spec fn Job.is_sound(self, cluster: Cluster) -> Bool {
   @transaction.is_sound(cluster) and has_run(@transaction, @operations, cluster)
 }
 
-// Rule 4: whatever other jobs commit, and whichever nodes are killed, what it has read still
-// stands.
+// Rule 4: its reads still stand, whatever other jobs commit and whichever nodes are killed.
 pub proof fn stays_sound(job: Job, before: Cluster, after: Cluster) {
   about job.is_sound(before), after.builds_on(before)
 
@@ -40,6 +39,11 @@ pub fn Job.begin(name: Str, gateway: Str, edit cluster: Cluster, edit out: Trans
   // Rule 1: it's owed all that has been committed.
   claim if succeeds and (old cluster).is_skew_within_limit() {
     every key: Key { result.transaction.owed(key) == (old cluster).versions(key) }
+  }
+
+  // Rule 3.
+  claim if succeeds {
+    cluster.has_issued(gateway, result.transaction.at, old cluster)
   }
 
   transaction = Transaction.begin(gateway, edit cluster)
@@ -91,7 +95,7 @@ pub fn Job.commit(edit self, edit cluster: Cluster, edit out: Transcript) {
 
   // Rule 4: it writes just what its operations would if they ran alone, after every other commit.
   claim if succeeds and (old self).is_sound(old cluster) {
-    serial.has_committed(@operations, @transaction.at, old cluster, cluster)
+    serial.has_committed(old @operations, @transaction.at, old cluster, cluster)
   }
 
   claim if fails and (old self).is_sound(old cluster) {

@@ -1,11 +1,11 @@
 // Carries out a script's steps. It touches no files: each step returns what has to be saved.
 import ./clocks { ClockOutOfRange }
 import ./cluster { Cluster, NodeDown, Save }
-import ./job { Job, stays_sound }
+import ./job { Job }
 import ./node { Node }
+import ./record { Key }
 import ./script { Line, Step }
 import ./transcript { Transcript }
-import ./record
 
 pub type Runner { cluster: Cluster, jobs: Map<Text, Job> = Map() }
 
@@ -23,6 +23,11 @@ spec fn Runner.follows(self, before: Runner) -> Bool {
   @cluster.builds_on(before.cluster) and if before.is_sound() { @is_sound() }
 }
 
+// What the proofs assume of the files, which is only tested.
+spec fn Runner.can_trust(self, loaded: Node?) -> Bool {
+  if loaded is some(node) { @cluster.is_restored_by(node) }
+}
+
 pub fn Runner.new(take cluster: Cluster) -> Runner {
   claim result.is_sound()
 
@@ -35,8 +40,7 @@ pub fn Runner.node_to_load(self, step: Step) -> Text? {
 }
 
 pub fn Runner.run(edit self, line: Line, take loaded: Node?) -> Outcome {
-  // That the files restore a node is only tested.
-  claim if (if old loaded is some(node) { (old @cluster).is_restored_by(node) }) {
+  claim if (old self).can_trust(old loaded) {
     @follows(old self) and @cluster.is_recorded_by(result.saves, old @cluster)
   }
 
@@ -45,7 +49,7 @@ pub fn Runner.run(edit self, line: Line, take loaded: Node?) -> Outcome {
 
   // Rule 1: a job is owed all that was committed before it began, for as long as it's open.
   claim every name, job in @jobs {
-    every key: record.Key {
+    every key: Key {
       if (old @jobs).get(name) is some(earlier) {
         job.transaction.owed(key) == earlier.transaction.owed(key)
       } else if (old @cluster).is_skew_within_limit() {
@@ -79,7 +83,7 @@ pub fn Runner.finish(take self) -> Text {
 }
 
 fn Runner.carry_out(edit self, step: Step, take loaded: Node?, edit out: Transcript) {
-  claim if (if old loaded is some(node) { (old @cluster).is_restored_by(node) }) {
+  claim if (old self).can_trust(old loaded) {
     @cluster.builds_on(old @cluster) and @cluster.has_queued_all_since(old @cluster)
   }
 

@@ -1,6 +1,6 @@
 // What a job's operations would do if they ran alone. Only claims use this.
 import ./cluster { Cluster }
-import ./history { Version, is_newest }
+import ./history { Version }
 import ./record { Key }
 import ./script { Operation }
 import ./timestamp { Timestamp }

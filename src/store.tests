@@ -6,9 +6,7 @@ with Fs, Disk, FileInfo, FileControl = FakeDisk.new()
 
 fn new_store() -> Store {
   create("db", Layout { max_skew: 10, nodes: ["a", "b", "c"] })
-  var store = open("db")
-  _ = store.recover()
-  store
+  reopened()
 }
 
 fn store_with(saves: [Save]) {

@@ -244,7 +244,10 @@ pub fn Transaction.commit(edit self, edit cluster: Cluster) -> Recheck {
   }
 
   claim cluster.builds_on(old cluster) and cluster.has_queued_all_since(old cluster)
-  claim if succeeds { result.to > old @at }
+  claim if succeeds {
+    result.to > old @at and cluster.has_issued(@gateway, result.to, old cluster)
+  }
+
   claim @continues(old self, old cluster, cluster)
 
   cluster.check_up(@gateway)
