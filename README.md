@@ -53,27 +53,40 @@ A timestamp is `WALL.COUNT`: milliseconds, and a count within them. `1011.*` is 
 Those rules are in src/transaction.stet, src/job.stet and src/node.stet.
 
 ## What's proved, and what's tested
-Proved, for each call of the engine's core:
-- If skew is within the limit when a transaction begins, every version on the nodes that are up is
-  at or before its timestamp, or in its window. Reads and restarts keep that true, and a read that
-  isn't sent back gets the newest of those versions of its key, or a newer one.
-- A read or a commit moves the timestamp only if no earlier read has a new version in between, and
-  asks for a restart only if one has.
-- A commit adds all of its writes in memory or none, above every timestamp on their nodes, and only
-  if nothing that it read has been written since.
-- A running node's timestamps only rise. Whenever they've passed its ceiling, it hands over a new
-  one to save, and a node that's rebuilt from records resumes above them all.
-- A step is printed only after its call to save has succeeded.
+Proved for every step of a run, with any number of open transactions. These proofs are about what's
+in memory, and assume that `start` gives a node back its versions, and no lower a timestamp:
+- If skew is within the limit when a transaction begins, none of its reads gets a version older than
+  one that was committed by then, even after a restart, or on a node that was down at the time.
+- Unless the transcript reports a restart, a transaction's timestamp moves only if all its earlier
+  reads are unchanged. A recheck asks for a restart only if one has changed, and a read that
+  restarts closes the window on its node.
+- No node's timestamps go back, and a transaction begins above all that its node has used. No
+  version is lost, and none is added beneath a read.
+- A commit writes exactly what its steps would if they ran alone, after every earlier commit.
+- An open transaction's read, write or commit is refused only if a node that it uses is down, and
+  that leaves the transaction as it was. A kill aborts just the transactions that began there.
+- Each new version and ceiling is among the step's records to save, and no node is left with a
+  timestamp above its ceiling.
 
-Checked at run time: no node takes on a timestamp that's ahead of every clock reading so far.
+Proved on the way to and from the files:
+- A step is printed only after the call to save its records has succeeded, and that call fails if
+  an append to a log does.
+- A node that's rebuilt from records has exactly their versions of its keys, and resumes above them
+  all. The records are refused only if their commits are out of order.
+
+Checked at run time: no node takes on a timestamp that's ahead of every clock reading so far, and a
+restart moves its transaction forward.
 
 Only tested:
-- That those pieces add up over a whole script: repeating steps after a restart, versions coming
-  back with a killed node, and what the transcript says. An independent audit reads the transcripts
-  of random scripts, with four transactions open at a time.
-- Everything about files: that acknowledged commits and ceilings last, and that a commit ends up on
-  all its nodes or none, through simulated kills, power cuts and disk faults, and real kills.
-- Parsing scripts, and moving the clocks as they say.
+- That the logs give back the records that were saved, which the assumption about `start` rests on,
+  and all that carries over from one run to the next: acknowledged commits and ceilings last, and a
+  commit ends up on all its nodes or none. The tests use simulated kills, power cuts and disk faults,
+  and real kills.
+- What the transcript says, including each window and reason, and that each step reaches the right
+  transaction and ends without a panic. Random scripts keep four transactions open at a time. A plain
+  model predicts every line of them, in memory and on simulated files over several runs, and a
+  separate audit judges the reads and explanations of those in memory by the rules.
+- Parsing scripts, moving the clocks as they say, and what `show` lists.
 
 ## Size
 Every version is kept, in memory as well as on disk, and each node that a commit writes logs all of
