@@ -56,3 +56,28 @@ test "a second user of a store fails at once" {
   expect open("db") fails StoreError { message: "the store is in use" }
   expect Clock.monotonic() - started < 100ms
 }
+
+// It reaches new blocks of the disk, which a failed sync loses for good.
+fn large_commit_to(keys: [Key], wall: Int) -> Record {
+  :commit(Commit { at: stamp(wall), writes: Map.of(keys, key => (key, some("v".repeat(100_000)))) })
+}
+
+test "a commit whose sync failed isn't served while there's no room to make it safe" {
+  {
+    var store = new_store()
+    Fs.failing_changes = [4, 0]  // The sync fails, and so does taking the record back.
+    expect store.save([Save { node: "a", record: large_commit_to([a_x], 1005) }]) fails StoreError {
+      ..,
+    }
+  }
+
+  Fs.free_bytes = 10_000
+  expect reopened() fails StoreError {
+    message: "node a: its log has to be copied after a crash, and the disk is full or failing",
+  }
+
+  Fs.free_bytes = 1_000_000
+  expect reopened().load_node("a").last_commit == stamp(1005)
+  Disk.restart(0)
+  expect reopened().load_node("a").last_commit == stamp(1005)
+}
