@@ -1,6 +1,7 @@
 import system { FakeDisk }
 import ./helpers { a_x, b_x, stamp }
 import ./history { Version }
+import ./timestamp { Timestamp }
 
 with Fs, Disk, FileInfo, FileControl = FakeDisk.new()
 
@@ -80,4 +81,30 @@ test "a commit whose sync failed isn't served while there's no room to make it s
   expect reopened().load_node("a").last_commit == stamp(1005)
   Disk.restart(0)
   expect reopened().load_node("a").last_commit == stamp(1005)
+}
+
+fn recovered_versions() -> List<List<Timestamp>> {
+  var store = open("db")
+  cluster = store.recover()
+  [a_x, b_x].map(key => cluster.history(key).versions.map(version => version.at))
+}
+
+test "however a save failed, and however full the disk, what a store then serves lasts" {
+  keys = [a_x, b_x][..each(1, 2)]
+  record = if each(true, false) { large_commit_to(keys, 1005) } else { commit_to(keys, 1005) }
+  {
+    var store = new_store()
+    Fs.failing_changes = [each(0..10)] + List.filled(each(0..3), 0)
+    store.save(keys.map(key => Save { node: key.node, record })) catch _ {}
+  }
+
+  Fs.failing_changes = []
+  Fs.free_bytes = each(0, 10_000)
+  served = some(recovered_versions()) catch _ { none }
+
+  Disk.restart(0)
+  Fs.free_bytes = 1_000_000
+  lasted = recovered_versions()
+  expect served is none or served == lasted
+  expect keys.size == 1 or lasted[0] == lasted[1]
 }
