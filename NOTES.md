@@ -33,6 +33,8 @@
 - Transactions that are open when the script ends are aborted. A finished one's name can be reused.
 - A commit that a crash or a disk failure cut off before its acknowledgment may or may not have
   happened. The next `run` or `show` finishes it if any node saved it.
+- After a crash or a disk failure, a log may have to be copied before it's safe to read. Until the
+  disk has room for that, `run` and `show` fail.
 - A missing or damaged log stops the command. But damage to a log's very last record can look like
   a crash in the middle of writing it, and then that record is dropped.
 - One command uses a store at a time. A second fails at once.

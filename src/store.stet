@@ -45,9 +45,16 @@ fn log_error(node: Str, problem: Str) -> StoreError {
 
 // Opens a log for adding to. Its records are loaded separately, each time its node starts.
 fn open_log(folder: Path, node: Str) -> wal.BlockingLog {
-  wal.open_blocking("{folder}/nodes/{node}", "log", _ => true) catch e {
+  log = wal.open_blocking("{folder}/nodes/{node}", "log", _ => true) catch e {
     fail log_error(node, e.operator_message())
   }
+
+  // Until that copy is made, a record may read back and yet be lost in a power cut.
+  if not log.is_ok() {
+    fail log_error(node, "its log has to be copied after a crash, and the disk is full or failing")
+  }
+
+  log
 }
 
 pub fn create(folder: Path, layout: Layout) {
