@@ -42,7 +42,7 @@ test "whatever fails, a store is made whole or not at all" with scenarios {
 
 test "a node whose log is gone isn't taken for an empty one" with scenarios {
   with_store(() => {
-    for file in ["log.0", "log.1"] { remove_file("db/nodes/b/{file}") }
+    for file in log_files("b") { remove_file(file) }
     for _ in 0..2 {
       expect run_command("show db")
         == store_failure("node b: log: the journal can't be read (missing): missing")
@@ -71,6 +71,19 @@ test "a commit is there in the next run, even for a reader with a slow clock" wi
       `a/x = nothing (version 1050.1001)`,
       `b/x = "one" (version 1050.1)`,
     ]
+  })
+}
+
+fn log_files(node: Str) -> List<Text> { ["0", "1"].map(number => "db/nodes/{node}/log.{number}") }
+
+test "a node whose log was emptied isn't taken for a new one" with scenarios {
+  with_store(() => {
+    expect run_steps("begin w at a; put w a/x one; commit w").exit_code == 0
+    for file in log_files("a") { write_file(file, "") }
+    for command in ["show db", "run db", "show db"] {
+      expect run_command(command)
+        == store_failure("node a: its log was cut short: it has 0 of the 2 records in counts.json")
+    }
   })
 }
 
