@@ -1,8 +1,8 @@
 // These tests run the real main on a simulated machine.
 import random
 import server/scenarios {
-  CommandResult, check_all_or_nothing, check_concurrent, power_loss, remove_file, run_command,
-  write_file,
+  CommandResult, check_all_or_nothing, check_concurrent, power_loss, read_file_bytes, remove_file,
+  run_command, write_file,
 }
 import ./model { Model }
 
@@ -189,6 +189,24 @@ test "a script with a mistake isn't run at all" with scenarios {
   })
 }
 
+fn check_random_run(
+  step_count: Int,
+  has_wild_clocks: Bool,
+  edit model: Model,
+  edit rng: random.Rng,
+) {
+  var steps = "", stdout = ""
+  for _ in 0..step_count {
+    step = model.random_step(edit rng, has_wild_clocks)
+    steps += "{step};"
+    stdout += model.predict(step)
+  }
+
+  stdout += model.finish()
+  exit_code = if stdout.contains("refused") { 1 } else { 0 }
+  expect run_steps(steps) == CommandResult { exit_code, stdout }
+}
+
 test "random scripts match the model on a store's files, from one run to the next" (
   seed: u64,
   max_skew: u8,
@@ -198,18 +216,38 @@ test "random scripts match the model on a store's files, from one run to the nex
     expect run_command("init db a b c --max-skew {max_skew}") == CommandResult {}
     var rng = random.new(seed), model = Model(["a", "b", "c"], max_skew)
     for _ in 0..3 {
-      var steps = "", stdout = ""
-      for _ in 0..80 {
-        step = model.random_step(edit rng, has_wild_clocks)
-        steps += "{step};"
-        stdout += model.predict(step)
-      }
-
-      stdout += model.finish()
-      exit_code = if stdout.contains("refused") { 1 } else { 0 }
-      expect run_steps(steps) == CommandResult { exit_code, stdout }
+      check_random_run(80, has_wild_clocks, edit model, edit rng)
       power_loss()
       expect run_command("show db") == CommandResult { stdout: model.listing() }
+    }
+  })
+}
+
+// Drops a file's end, or turns it to zeros.
+fn cut_short(file: Str, edit rng: random.Rng) {
+  var contents = read_file_bytes(file) else panic("there's no {file}")
+  size = contents.size
+  last_used = contents.find_last_where(byte => byte != 0) else panic("{file} is blank")
+  contents.truncate(max(0, last_used - rng.below([60, last_used + 1][rng.below(2)])))
+  if rng.below(2) == 0 { contents.grow_to(size, 0) }
+  write_file(file, contents)
+}
+
+test "wherever a log is cut short, the store is refused or has lost nothing" (seed: u64)
+    with scenarios {
+  with_store(() => {
+    var rng = random.new(seed), model = Model(["a", "b", "c"], 10)
+    for _ in 0..2 { check_random_run(40, false, edit model, edit rng) }
+    node = ["a", "b", "c"][rng.below(3)]
+    cut_short(log_files(node)[0], edit rng)  // The other file is a spare until there's a crash.
+
+    shown = run_command("show db")
+    if shown.exit_code == 0 {
+      step = "begin t at {node}"
+      expect shown.stdout == model.listing()
+      expect run_steps(step).stdout == model.predict(step) + model.finish()
+    } else {
+      expect shown.exit_code == 3 and shown.stdout == "" and shown.stderr.contains("node {node}: ")
     }
   })
 }
