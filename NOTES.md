@@ -35,6 +35,7 @@
   happened. The next `run` or `show` finishes it if any node saved it.
 - After a crash or a disk failure, a log may have to be copied before it's safe to read. Until the
   disk has room for that, `run` and `show` fail.
-- A missing or damaged log stops the command. But damage to a log's very last record can look like
-  a crash in the middle of writing it, and then that record is dropped.
+- A log that's missing, damaged or cut short stops the command. To tell the last, a run that reaches
+  its end saves each log's count of records in counts.json, and exits with 3 if it can't, though its
+  commits stand. Records that were added since then can be lost from a log's end unnoticed.
 - One command uses a store at a time. A second fails at once.

@@ -67,6 +67,7 @@ fn run(folder: Path, file: Path?) -> u8 {
     if run_line(line, edit runner, edit opened) { exit_code = exit_refused }
   }
 
+  opened.save_counts()
   io.write_stdout(runner.finish())
   exit_code
 }

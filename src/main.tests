@@ -58,6 +58,13 @@ test "a damaged layout is reported" with scenarios {
   })
 }
 
+test "damaged counts are reported" with scenarios {
+  with_store(() => {
+    write_file("db/counts.json", `{}`)
+    expect run_command("show db") == store_failure(`counts.json is damaged: "records": is needed`)
+  })
+}
+
 // Runs a script whose steps are separated by semicolons.
 fn run_steps(steps: Str) -> CommandResult { run_command("run db", input: steps.replace(";", "\n")) }
 
@@ -82,7 +89,7 @@ test "a node whose log was emptied isn't taken for a new one" with scenarios {
     for file in log_files("a") { write_file(file, "") }
     for command in ["show db", "run db", "show db"] {
       expect run_command(command)
-        == store_failure("node a: its log was cut short: it has 0 of the 2 records in counts.json")
+        == store_failure("node a: its log was cut short, to 0 of its 2 records")
     }
   })
 }

@@ -1,4 +1,4 @@
-// A store's files: layout.json, and a folder in nodes/ with each node's log.
+// A store's files: layout.json, counts.json, and a folder in nodes/ with each node's log.
 import bytes
 import io
 import json { Json }
@@ -23,6 +23,12 @@ pub data Layout { max_skew: Millis, nodes: NodeNames }
 
 Layout is Json { is_saved = true }
 
+// How many records each node's log is known to have. A log that has lost its end looks sound, so
+// only this can tell.
+data Counts { records: Map<Text, Size> }
+
+Counts is Json { is_saved = true }
+
 pub data StoreError { message: Text }
 
 // An open store, which no other process can open.
@@ -30,6 +36,7 @@ pub unique type Store {
   folder: Path,
   pub readonly layout: Layout,
   lock: io.Lock,
+  counts: Counts,
   logs: Map<Text, wal.BlockingLog> = Map(),
 }
 
@@ -78,7 +85,20 @@ pub fn open(folder: Path) -> Store {
     fail StoreError { message: "layout.json is damaged: {e}" }
   }
 
-  Store { folder, layout, lock }
+  Store { folder, layout, lock, counts: read_counts(folder) }
+}
+
+fn read_counts(folder: Path) -> Counts {
+  saved = io.read("{folder}/counts.json") catch io.Error { reason: :missing, .. } {
+    return Counts { records: Map() }  // No run has reached its end yet.
+  }
+
+  json.decode<Counts>(saved) catch e { fail StoreError { message: "counts.json is damaged: {e}" } }
+}
+
+// From now on, a log that lacks any of its records so far is refused.
+pub fn Store.save_counts(self) {
+  io.save("{@folder}/counts.json", json.encode(@counts) + "\n")
 }
 
 // Starts every node from its log, and finishes a commit that a crash left on only some of its
@@ -91,6 +111,7 @@ pub fn Store.recover(edit self) -> Cluster {
     @logs[name] = open_log(@folder, name)
 
     records = @load_records(name)
+    @counts.records[name] = records.size
     nodes.push(recover_node(name, records))
     if records.last_where(record => record is :commit(_)) is some(:commit(last)) {
       last_commits.push(last)
@@ -134,6 +155,10 @@ fn Store.load_records(self, name: Str) -> List<Record> {
     true
   })
 
+  if @counts.records.get(name) is some(count) and records.size < count {
+    fail log_error(name, "its log was cut short, to {records.size} of its {count} records")
+  }
+
   records
 }
 
@@ -147,5 +172,7 @@ pub fn Store.save(edit self, saves: [Save]) {
     @logs[save.node].append(bytes.encode(save.record)) catch e {
       fail log_error(save.node, e.operator_message())
     }
+
+    @counts.records[save.node] += 1
   }
 }

@@ -51,6 +51,17 @@ test "a record that can't be decoded isn't skipped" {
   expect store.load_node("a") fails StoreError { .. }
 }
 
+test "a node isn't started from a log that was cut short during the run" {
+  var store = new_store()
+  store.save([Save { node: "a", record: commit_to([a_x], 1004) }])
+  earlier = copy Fs.files["db/nodes/a/log.0"]
+  store.save([Save { node: "a", record: commit_to([a_x], 1005) }])
+  Fs.files["db/nodes/a/log.0"] = earlier
+  expect store.load_node("a") fails StoreError {
+    message: "node a: its log was cut short, to 1 of its 2 records",
+  }
+}
+
 test "a second user of a store fails at once" {
   _first = new_store()
   started = Clock.monotonic()
