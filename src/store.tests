@@ -62,6 +62,16 @@ test "a node isn't started from a log that was cut short during the run" {
   }
 }
 
+test "a log that lacks a commit which another has gone on from stops the command" {
+  store_with([
+    Save { node: "b", record: commit_to([a_x, b_x], 1004) },
+    Save { node: "b", record: each(commit_to([b_x], 1005), :ceiling(stamp(1005))) },
+  ])
+  expect reopened() fails StoreError {
+    message: "node a: its log was cut short, and lacks the commit at 1004.0",
+  }
+}
+
 test "a second user of a store fails at once" {
   _first = new_store()
   started = Clock.monotonic()
