@@ -72,6 +72,34 @@ test "a log that lacks a commit which another has gone on from stops the command
   }
 }
 
+test "whatever the logs lose from their ends, no commit is served in part" {
+  var commits = Map<Int, List<Key>>(), saves = List<Save>()
+  for index, nodes in ["a b", "c", "b c", "a b c", "a c"] {
+    keys = nodes.words().map(node => Key { node, name: "x" })
+    commits[1000 + index] = keys
+    saves += keys.map(key => Save { node: key.node, record: commit_to(keys, 1000 + index) })
+  }
+
+  var room = Map.of_pairs([("a", each(0..=3)), ("b", each(0..=3)), ("c", each(0..=4))])
+  var kept = List<Save>()
+  for save in saves {
+    if room[save.node] > 0 { kept.push(save) }
+    room[save.node] -= 1
+  }
+
+  store_with(kept)
+  var store = open("db")
+  cluster = store.recover() catch _ {
+    expect kept != saves[..kept.size]  // What a crash leaves is never refused.
+    return
+  }
+
+  for wall, keys in commits {
+    copies = keys.count(key => cluster.history(key).version_at(stamp(wall))?.at == stamp(wall))
+    expect copies == 0 or copies == keys.size
+  }
+}
+
 test "a second user of a store fails at once" {
   _first = new_store()
   started = Clock.monotonic()
