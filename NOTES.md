@@ -37,5 +37,6 @@
   disk has room for that, `run` and `show` fail.
 - A log that's missing, damaged or cut short stops the command. To tell the last, a run that reaches
   its end saves each log's count of records in counts.json, and exits with 3 if it can't, though its
-  commits stand. Records that were added since then can be lost from a log's end unnoticed.
+  commits stand. Records that were added since then can be lost from a log's end unnoticed, unless
+  that would leave a commit on only some of its nodes.
 - One command uses a store at a time. A second fails at once.

@@ -6,7 +6,7 @@ import server/wal
 import ./cluster { Cluster, Save }
 import ./node { Node, versions_in }
 import ./record { Commit, Key, Record }
-import ./timestamp { Millis }
+import ./timestamp { Millis, Timestamp }
 
 const name_characters = ascii_set_where(c => c is 'a'..='z' | '0'..='9' | '-' | '_')
 
@@ -102,9 +102,9 @@ pub fn Store.save_counts(self) {
 }
 
 // Starts every node from its log, and finishes a commit that a crash left on only some of its
-// nodes. Commits are saved one at a time, so such a commit is the last in any log that has it.
+// nodes. Commits are saved one at a time, so such a commit ends any log that has it.
 pub fn Store.recover(edit self) -> Cluster {
-  var nodes = List<Node>(), last_commits = List<Commit>()
+  var nodes = List<Node>(), last_commits = List<Commit>(), finished = Map<Text, Timestamp>()
   for name in @layout.nodes {
     // This refuses a missing log, where opening would make an empty one.
     @read_log(name, _ => true)
@@ -113,8 +113,13 @@ pub fn Store.recover(edit self) -> Cluster {
     records = @load_records(name)
     @counts.records[name] = records.size
     nodes.push(recover_node(name, records))
-    if records.last_where(record => record is :commit(_)) is some(:commit(last)) {
-      last_commits.push(last)
+    note_finished_commits(records, edit finished)
+    if records.last() is some(:commit(last)) { last_commits.push(last) }
+  }
+
+  for node in nodes {
+    if finished.get(node.name) is some(at) and node.last_commit < at {
+      fail log_error(node.name, "its log was cut short, and lacks the commit at {at}")
     }
   }
 
@@ -123,6 +128,18 @@ pub fn Store.recover(edit self) -> Cluster {
   for commit in last_commits { cluster.apply(commit) }
   @save(cluster.take_saves())
   cluster
+}
+
+// A commit that has a record after it was saved on all of its nodes. This keeps the latest such
+// commit to each node.
+fn note_finished_commits(records: [Record], edit finished: Map<Text, Timestamp>) {
+  for next in 1..records.size {
+    :commit(commit) = records[next - 1] else continue
+    for key, _ in commit.writes {
+      edit latest = finished.get_or_insert(key.node, commit.at)
+      latest = max(latest, commit.at)
+    }
+  }
 }
 
 pub fn Store.load_node(self, name: Str) -> Node {
