@@ -2,7 +2,7 @@
 import random
 import server/scenarios {
   CommandResult, check_all_or_nothing, check_concurrent, power_loss, read_file_bytes, remove_file,
-  run_command, write_file,
+  run_command, start_command, write_file,
 }
 import ./model { Model }
 
@@ -91,6 +91,15 @@ test "a node whose log was emptied isn't taken for a new one" with scenarios {
       expect run_command(command)
         == store_failure("node a: its log was cut short, to 0 of its 2 records")
     }
+  })
+}
+
+test "a listing that can't be printed exits with 3" with scenarios {
+  with_store(() => {
+    expect run_steps("begin w at a; put w a/x one; commit w").exit_code == 0
+    process = start_command("show db")
+    process.close_output()
+    expect process.wait_for_exit(1m) == 3
   })
 }
 

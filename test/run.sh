@@ -28,6 +28,11 @@ done
 expect_exit 0 "$PROGRAM" show advance
 expect_text out 'east/climate = "ready" (version 1008.1)'
 
+without_output() { "$@" >&-; }
+expect_exit 3 without_output "$PROGRAM" run restart "$examples/restart.txt"
+expect_exit 3 without_output "$PROGRAM" show advance
+expect_text err 'standard output'
+
 # Damage to a commit that has other records after it is refused.
 expect_exit 0 "$PROGRAM" run advance "$examples/restart.txt"
 LC_ALL=C sed -i 's/climate/primate/' advance/nodes/east/log.[01]
