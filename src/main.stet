@@ -27,6 +27,10 @@ const exit_refused: u8 = 1
 const exit_bad_input: u8 = 2
 const exit_io_failed: u8 = 3
 
+// Any other way to print would choose its own exit code for lost output, and would get around
+// run_line's claim.
+claim never uses Console except [io.write_stdout, cli.read, cli.report]
+
 data UnreadableScript { message: Text }
 
 fn read_script(file: Path?) -> Text {
