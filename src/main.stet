@@ -27,6 +27,8 @@ const exit_refused: u8 = 1
 const exit_bad_input: u8 = 2
 const exit_io_failed: u8 = 3
 
+const write_size = 65_536  // how much of a listing is gathered for each write
+
 // Any other way to print would choose its own exit code for lost output, and would get around
 // run_line's claim.
 claim never uses Console except [io.write_stdout, cli.read, cli.report]
@@ -79,13 +81,17 @@ fn run(folder: Path, file: Path?) -> u8 {
 fn show(folder: Path) {
   var opened = store.open(folder)
   cluster = opened.recover()
+  var unwritten = ""
   for _, node in cluster.nodes {
     for key in node.histories.keys().sorted() {
       for version in node.history(key).versions {
-        Console.print(transcript.version_line(key, version))
+        unwritten.add("{transcript.version_line(key, version)}\n")
+        if unwritten.size >= write_size { io.write_stdout(replace(edit unwritten, "")) }
       }
     }
   }
+
+  io.write_stdout(unwritten)
 }
 
 fn report(exit_code: u8, message: Str) -> u8 {
