@@ -30,6 +30,13 @@ pub fn Clocks.moved(self, nodes: [Text], by: Int) -> Clocks {
     any _, reading in result.readings { reading == result.furthest }
   }
 
+  claim if succeeds {
+    every name, reading in @readings {
+      result.readings.get(name) is some(now)
+        and now == reading + by * nodes.count(node => node == name)
+    }
+  }
+
   var readings = copy @readings
   for node in nodes {
     sum = readings[node].checked_add(by) else fail ClockOutOfRange { node }

@@ -28,6 +28,12 @@ pub type Cluster {
 
 // The clocks start in agreement, at the latest time that any node has used.
 pub fn Cluster.new(max_skew: Millis, take recovered: List<Node>) -> Cluster {
+  claim result.max_skew == max_skew and result.clocks.skew() == 0
+  claim every node in old recovered { result.nodes.has(node.name) }
+  claim every _, node in result.nodes {
+    any given in old recovered { identical(node, given) }
+  }
+
   var start: Millis = first_reading, nodes = Map<Text, Node>()
   for node in take recovered {
     start = max(start, node.latest.wall)
@@ -240,6 +246,10 @@ pub fn Cluster.kill(edit self, node: Str) {
 
 pub fn Cluster.start(edit self, take recovered: Node) {
   require not @nodes.has(recovered.name), recovered.latest.wall <= @clocks.furthest
+  claim every name: Text {
+    @nodes.has(name) == (name == (old recovered).name or (old @nodes).has(name))
+  }
+
   claim if (old self).is_restored_by(old recovered) {
     @builds_on(old self) and every key: Key { @versions(key) == (old self).versions(key) }
   }

@@ -65,6 +65,8 @@ fn run_line(line: script.Line, edit runner: Runner, edit opened: store.Store) ->
 }
 
 fn run(folder: Path, file: Path?) -> u8 {
+  claim if succeeds { store.Store.save_counts returned _ }
+
   text = read_script(file)
   var opened = store.open(folder)
   lines = script.parse(text, opened.layout.nodes)

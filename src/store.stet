@@ -185,6 +185,11 @@ pub fn Store.save(edit self, saves: [Save]) {
     wal.BlockingLog.append.calls.size == saves.size and wal.BlockingLog.append never failed
   }
 
+  claim before wal.BlockingLog.append(_, encoded) {
+    saves.get(wal.BlockingLog.append.calls.size) is some(save)
+      and encoded == bytes.encode(save.record)
+  }
+
   for save in saves {
     @logs[save.node].append(bytes.encode(save.record)) catch e {
       fail log_error(save.node, e.operator_message())
