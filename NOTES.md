@@ -7,9 +7,16 @@
 - **What should happen when skew passes the limit?** Real nodes couldn't always tell. The script
   goes on, so that it can show the stale read, and the transcript warns of it.
 - **Who repeats a restarted transaction?** The engine does, at once, from the steps that the script
-  has given it so far.
+  has given it so far. So a `put` is repeated as it was written, even if a `get` before it now finds
+  another value. The alternative is to abort, and leave the retry to the script.
 - **Is a key that was written again with the same value "unchanged"?** No. A recheck compares
   versions, which may cost a restart but never a wrong read.
+- **How often will one transaction advance?** Each advance rechecks every earlier read, so the time
+  grows with the square of that (README.md has figures). If it's tens of thousands of times, each
+  node needs an index of its changes by timestamp.
+- **How should a store with a damaged log be salvaged?** There's no command for it: restore the whole
+  folder from one backup. If only layout.json is lost, `init` takes over the logs that it finds, and
+  can't check that the nodes and the limit are the ones that the store had.
 
 ## Rules that must always hold
 1. While skew stays within the limit, my transaction sees every commit that was acknowledged before
@@ -26,7 +33,8 @@
 - A clock's reading and the skew limit are from 0 to 10^18, so that their sum fits in 64 bits.
 - A node's name has only a-z, 0-9, `-` and `_`. A store's nodes and limit never change.
 - After a kill, a node's count may jump by up to 1000. Its wall time doesn't jump.
-- A transaction that wrote nothing commits at its current timestamp, with no recheck.
+- A transaction that wrote nothing commits at its current timestamp, with no recheck. That may
+  have come from another node, so the next to begin at its own node can have a lower one.
 - A read or a commit is refused if a node that it needs is down, even just for a recheck. The
   transaction stays open and unchanged, so that's no first visit, and the step can be given again.
   `put`, `delete` and a read of the transaction's own write need no node until the commit.

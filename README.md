@@ -69,26 +69,28 @@ in memory, and assume that `start` gives a node back its versions, and no lower 
   timestamp above its ceiling.
 
 Proved on the way to and from the files:
-- A step is printed only after the call to save its records has succeeded, and that call fails if
-  an append to a log does.
+- A step is printed only after the call to save its records has succeeded, and that call appends
+  just those records, in order, and fails if an append does. That each goes to its own node's log is
+  only tested.
 - A node that's rebuilt from records has exactly their versions of its keys, and resumes above them
   all. The records are refused only if their commits are out of order.
 
-Checked at run time: no node takes on a timestamp that's ahead of every clock reading so far, and a
-restart moves its transaction forward.
+Checked at run time: no node takes on a timestamp that's ahead of every clock reading so far, a
+restart moves its transaction forward, and a log has as many records as it's known to have had.
 
 Only tested:
 - That the logs give back the records that were saved, which the assumption about `start` rests on,
   and all that carries over from one run to the next: acknowledged commits and ceilings last, and a
   commit ends up on all its nodes or none. The tests use simulated kills, power cuts and disk faults,
-  and real kills.
+  and real kills. They also cut logs short, to see that the store is refused.
 - What the transcript says, including each window and reason, and that each step reaches the right
   transaction and ends without a panic. Random scripts keep four transactions open at a time. A plain
   model predicts every line of them, in memory and on simulated files over several runs, and a
   separate audit judges the reads and explanations of those in memory by the rules.
-- Parsing scripts, moving the clocks as they say, and what `show` lists.
+- Parsing scripts, which clocks a step moves, what `show` lists, and the exit codes.
 
 ## Size
 Every version is kept, in memory as well as on disk, and each node that a commit writes logs all of
 that commit. Committing a million entries and reading them back took 7 s and 1.2 GB. Each advance
-rechecks every earlier read, so a transaction that advanced on each of 10,000 reads took 3 s.
+rechecks every earlier read, so a transaction that advanced on each of 10,000 reads took 2 s, and on
+each of 40,000, 30 s. A `start` reads its node's whole log again.
