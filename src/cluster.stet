@@ -2,6 +2,7 @@
 import ./clocks { Clocks }
 import ./history { History, Version, is_newest }
 import ./node { Node }
+import ./prefix { Prefix }
 import ./record { Commit, Key, Record }
 import ./timestamp { Millis, Timestamp }
 
@@ -158,6 +159,17 @@ pub fn Cluster.latest_on(self, node: Str) -> Timestamp {
 }
 
 pub fn Cluster.history(self, key: Key) -> read History { @nodes[key.node].history(key) }
+
+// The covered keys that have a version, in `show`'s order.
+pub fn Cluster.keys_under(edit self, prefix: Prefix) -> List<Key> {
+  var keys = List<Key>()
+  for node in prefix.nodes {
+    @check_up(node)
+    keys += @nodes[node].keys_starting_with(prefix.start)
+  }
+
+  keys
+}
 
 pub fn Cluster.move_clocks(edit self, nodes: [Text], by: Int) { @clocks = @clocks.moved(nodes, by) }
 

@@ -1,5 +1,6 @@
 // One node's memory: its keys' versions, and the timestamps that it has used.
 import ./history { History, Version }
+import ./names { Names }
 import ./record { Commit, Key, Record }
 import ./timestamp { Millis, Timestamp }
 
@@ -16,6 +17,7 @@ pub type Node {
   pub readonly ceiling: Timestamp = origin,  // the highest that's in its records
   pub readonly last_commit: Timestamp = origin,
   pub readonly histories: Map<Key, History> = Map(),
+  names: Names = Names(),  // of the keys in `histories`
 }
   claim @last_commit <= @latest
   claim every _, history in @histories {
@@ -80,6 +82,11 @@ pub fn Node.recover(name: Str, records: [Record]) -> Node {
 
 pub fn Node.history(self, key: Key) -> read History { @histories.get(key) else no_history }
 
+// The keys that have a version, even if it's a deletion, in order.
+pub fn Node.keys_starting_with(edit self, start: Str) -> List<Key> {
+  @names.starting_with(start).map(name => Key { node: @name, name })
+}
+
 pub fn Node.issue(edit self, reading: Millis) -> Timestamp {
   claim result > old @latest and @latest == result
 
@@ -116,7 +123,9 @@ pub fn Node.apply(edit self, commit: Commit) {
     }
 
     if key.node == @name {
-      @histories.get_or_insert(key, History()).add(Version { at: commit.at, value })
+      edit history = @histories.get_or_insert(key, History())
+      if history.versions.is_empty() { @names.add(key.name) }
+      history.add(Version { at: commit.at, value })
     }
   }
 

@@ -1,0 +1,17 @@
+// The keys that a scan covers.
+import ./record { Key }
+
+// It's written NODE/START, or */START for every node.
+pub data Prefix {
+  place: Text,        // what's before the slash
+  nodes: List<Text>,  // the nodes that this stands for, in the store's order
+  start: Text,
+}
+
+pub Prefix is Shown {
+  fn text(self) -> Text { "{@place}/{@start}" }
+}
+
+pub spec fn Prefix.covers(self, key: Key) -> Bool {
+  @nodes.has(key.node) and key.name.starts_with(@start)
+}
