@@ -22,8 +22,10 @@ pub proof fn stays_sound(job: Job, before: Cluster, after: Cluster) {
 
   require job.is_sound(before), after.builds_on(before)
 
-  claim every key in job.transaction.reads {
-    after.version_at(key, job.transaction.at) == before.version_at(key, job.transaction.at)
+  claim every key: Key {
+    if job.transaction.has_read(key) {
+      after.version_at(key, job.transaction.at) == before.version_at(key, job.transaction.at)
+    }
   }
 
   claim job.is_sound(after)
@@ -236,8 +238,8 @@ fn Job.get(edit self, key: Key, edit cluster: Cluster, edit out: Transcript) -> 
   }
 
   claim every other: Key {
-    @transaction.reads.has(other)
-      == ((old @transaction).reads.has(other)
+    @transaction.has_read(other)
+      == ((old @transaction).has_read(other)
         or (other == key and succeeds and not @transaction.writes.has(key)))
   }
 

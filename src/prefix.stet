@@ -15,3 +15,13 @@ pub Prefix is Shown {
 pub spec fn Prefix.covers(self, key: Key) -> Bool {
   @nodes.has(key.node) and key.name.starts_with(@start)
 }
+
+// What one read covers.
+pub type Scope = key(Key) | prefix(Prefix)
+
+pub spec fn Scope.covers(self, key: Key) -> Bool {
+  match self {
+    :key(only) => only == key
+    :prefix(prefix) => prefix.covers(key)
+  }
+}

@@ -41,7 +41,7 @@ pub spec fn value_of(version: Version?) -> [u8]? { bytes_of((try version).value)
 // Whether a transaction's reads and writes are just those of these operations, at its timestamp.
 pub spec fn has_run(transaction: Transaction, operations: [Operation], cluster: Cluster) -> Bool {
   every key: Key {
-    transaction.reads.has(key) == reads(operations, key)
+    transaction.has_read(key) == reads(operations, key)
       and transaction.writes.has(key) == writes(operations, key)
       and if transaction.writes.get(key) is some(value) {
         bytes_of(value) == value_after(operations, key, transaction.version_read(key, cluster))
@@ -88,8 +88,10 @@ pub proof fn writes_are_current(
   key: Key,
 ) {
   require has_run(transaction, operations, cluster)
-  require every read_key in transaction.reads {
-    every version in cluster.versions(read_key) { version.at <= transaction.at }
+  require every read_key: Key {
+    if transaction.has_read(read_key) {
+      every version in cluster.versions(read_key) { version.at <= transaction.at }
+    }
   }
 
   claim if transaction.writes.get(key) is some(value) {

@@ -6,15 +6,17 @@
 // doubt, and the transaction has to see it.
 import ./cluster { Cluster, NodeDown }
 import ./history { Version, is_newest }
+import ./prefix { Prefix, Scope }
 import ./record { Commit, Key }
 import ./timestamp { Timestamp, end_of }
 
 pub type Transaction {
   pub readonly gateway: Text,  // the node where it began
   pub readonly at: Timestamp,
-  pub readonly limit: Timestamp,                // its first timestamp plus the skew limit
-  pub readonly observed: Map<Text, Timestamp>,  // each node's latest timestamp at the first visit
-  pub readonly reads: Set<Key> = Set(),
+  pub readonly limit: Timestamp,                 // its first timestamp plus the skew limit
+  pub readonly observed: Map<Text, Timestamp>,   // each node's latest timestamp at the first visit
+  pub readonly reads: Set<Scope> = Set(),        // in the order that they were first made
+  nodes_read: Set<Text> = Set(),                 // the nodes of those reads, in the same order
   pub readonly writes: Map<Key, Text?> = Map(),  // held at the gateway until it commits
 
   // The cluster just before it began, unless the skew was over the limit.
@@ -27,7 +29,11 @@ pub data Window { after: Timestamp, through: Timestamp }
 pub fn Window.is_empty(self) -> Bool { @through <= @after }
 
 // A key that the transaction has read was written again at `at`.
-pub data Change { key: Key, at: Timestamp }
+pub data Change {
+  key: Key,
+  at: Timestamp,
+  prefix: Prefix? = none,  // the one that covered it, if the read was a scan
+}
 
 // An attempt to advance. If it found a change, the transaction stayed put, and has to restart.
 pub data Recheck { from: Timestamp, to: Timestamp, read_count: Int, change: Change? }
@@ -40,6 +46,14 @@ pub data Read {
 
 pub fn Read.needs_restart(self) -> Bool { @recheck is some(recheck) and recheck.change is not none }
 
+// A version of this key was inside the window on its node.
+pub data Doubt { key: Key, window: Window, recheck: Recheck }
+
+// Whether it has read the key itself, or scanned a prefix that covers it.
+pub spec fn Transaction.has_read(self, key: Key) -> Bool {
+  any scope in @reads { scope.covers(key) }
+}
+
 // Whether a version on this node may have been committed before the transaction began.
 pub spec fn Transaction.must_see(self, node: Text, at: Timestamp) -> Bool {
   at <= @limit and if @observed.get(node) is some(observed) { at <= observed }
@@ -50,21 +64,25 @@ spec fn is_unchanged(versions: [Version], from: Timestamp, to: Timestamp) -> Boo
 }
 
 pub spec fn Transaction.reads_hold_until(self, to: Timestamp, cluster: Cluster) -> Bool {
-  every key in @reads {
-    cluster.nodes.has(key.node) and is_unchanged(cluster.versions(key), @at, to)
+  every key: Key {
+    if @has_read(key) {
+      cluster.nodes.has(key.node) and is_unchanged(cluster.versions(key), @at, to)
+    }
   }
 }
 
 // The key's version as of its timestamp, or none if it hasn't read that key.
 pub spec fn Transaction.version_read(self, key: Key, cluster: Cluster) -> Version? {
-  if @reads.has(key) { cluster.version_at(key, @at) } else { none }
+  if @has_read(key) { cluster.version_at(key, @at) } else { none }
 }
 
 // Rule 2: it has moved from `before` only if those reads were unchanged, and they all still stand.
 pub spec fn Transaction.has_only_advanced(self, before: Transaction, cluster: Cluster) -> Bool {
   (@at == before.at or (@at > before.at and before.reads_hold_until(@at, cluster)))
-    and every key in before.reads {
-      @reads.has(key) and cluster.version_at(key, @at) == cluster.version_at(key, before.at)
+    and every key: Key {
+      if before.has_read(key) {
+        @has_read(key) and cluster.version_at(key, @at) == cluster.version_at(key, before.at)
+      }
     }
 }
 
@@ -83,7 +101,9 @@ pub spec fn Transaction.continues(
 }
 
 pub spec fn Transaction.can_recheck(self, cluster: Cluster) -> Bool {
-  every key in @reads { cluster.nodes.has(key.node) }
+  every key: Key {
+    if @has_read(key) { cluster.nodes.has(key.node) }
+  }
 }
 
 pub spec fn Transaction.can_commit(self, cluster: Cluster) -> Bool {
@@ -104,12 +124,14 @@ pub spec fn Transaction.is_sound(self, cluster: Cluster) -> Bool {
     every version in @owed(key) {
       cluster.versions(key).has(version)
         and @must_see(key.node, version.at)
-        and if @reads.has(key) { version.at <= @at }
+        and if @has_read(key) { version.at <= @at }
     }
   }
 
   // Rule 4: no node can commit beneath one of its reads.
-  sees_owed and every key in @reads { cluster.has_reached(key.node, @at) }
+  sees_owed and every key: Key {
+    if @has_read(key) { cluster.has_reached(key.node, @at) }
+  }
 }
 
 pub fn Transaction.begin(gateway: Str, edit cluster: Cluster) -> Transaction {
@@ -151,10 +173,7 @@ pub fn Transaction.read(edit self, key: Key, edit cluster: Cluster) -> Read {
   claim cluster.has_only_aged(old cluster)
   claim if fails { identical(self, old self) }
   claim @continues(old self, old cluster, cluster)
-  claim if (old cluster).nodes.has(key.node)
-      and (every earlier in old @reads { (old cluster).nodes.has(earlier.node) }) {
-    succeeds
-  }
+  claim if (old cluster).nodes.has(key.node) and (old self).can_recheck(old cluster) { succeeds }
 
   // Rule 1, second half: it gets the newest version as of a time that covers all that it must see.
   claim if succeeds and not result.needs_restart() {
@@ -174,12 +193,12 @@ pub fn Transaction.read(edit self, key: Key, edit cluster: Cluster) -> Read {
   // Rule 2.
   claim @has_only_advanced(old self, old cluster)
   claim every other: Key {
-    @reads.has(other)
-      == ((old @reads).has(other) or (other == key and succeeds and not result.needs_restart()))
+    @has_read(other)
+      == ((old self).has_read(other) or (other == key and succeeds and not result.needs_restart()))
   }
 
   claim if succeeds and not result.needs_restart() {
-    @reads.has(key) and cluster.nodes[key.node].latest >= @at
+    @has_read(key) and cluster.nodes[key.node].latest >= @at
   }
 
   // It isn't sent back without a reason.
@@ -206,8 +225,45 @@ pub fn Transaction.read(edit self, key: Key, edit cluster: Cluster) -> Read {
   if found.needs_restart() { return found }
 
   cluster.witness(key.node, @at)
-  @reads.add(key)
+  @reads.add(:key(key))
+  @nodes_read.add(key.node)
   found
+}
+
+// Reads all that the prefix covers, including keys that don't exist yet. If the doubt's recheck
+// found a change, it has only visited the nodes, and has to restart.
+pub fn Transaction.scan(edit self, prefix: Prefix, edit cluster: Cluster) -> Doubt? {
+  covered = cluster.keys_under(prefix)
+  var doubt: Doubt? = none
+  if @newest_in_doubt(covered, cluster) is some(newest) {
+    node = newest.key.node
+    window = @window_through(@observed.get(node) else cluster.latest_on(node))
+    doubt = Doubt { key: newest.key, window, recheck: @advance(newest.at, edit cluster) }
+  }
+
+  // This comes after the recheck, since a scan that's refused isn't a visit.
+  for node in prefix.nodes {
+    if not @observed.has(node) { @observed[node] = cluster.latest_on(node) }
+  }
+
+  if doubt is some(found) and found.recheck.change is not none { return doubt }
+
+  for node in prefix.nodes { cluster.witness(node, @at) }
+  @reads.add(:prefix(prefix))
+  @nodes_read.extend(prefix.nodes)
+  doubt
+}
+
+// The newest version of these keys that's inside its own node's window. A tie goes to the first
+// key.
+fn Transaction.newest_in_doubt(self, keys: [Key], cluster: Cluster) -> Change? {
+  var newest: Change? = none
+  for key in keys {
+    version = cluster.history(key).version_at(@window_on(key.node).through) else continue
+    if version.at > (newest?.at else @at) { newest = Change { key, at: version.at } }
+  }
+
+  newest
 }
 
 // A write with no value deletes the key.
@@ -238,8 +294,10 @@ pub fn Transaction.commit(edit self, edit cluster: Cluster) -> Recheck {
 
   // Rule 4: no change to what it read goes unnoticed, however late that change's timestamp is.
   claim if succeeds and result.change is none {
-    every key in @reads {
-      every version in (old cluster).versions(key) { version.at <= old @at }
+    every key: Key {
+      if @has_read(key) {
+        every version in (old cluster).versions(key) { version.at <= old @at }
+      }
     }
   }
 
@@ -255,13 +313,15 @@ pub fn Transaction.commit(edit self, edit cluster: Cluster) -> Recheck {
   at = cluster.issue(@gateway)
   prove cluster.has_only_aged(old cluster)
   prove every key: Key {
-    if @reads.has(key) or @writes.has(key) {
+    if @has_read(key) or @writes.has(key) {
       (old cluster).nodes.get(key.node) is some(node) and node.latest < at
     }
   }
 
-  prove every key in @reads {
-    every version in cluster.versions(key) { version.at < at }
+  prove every key: Key {
+    if @has_read(key) {
+      every version in cluster.versions(key) { version.at < at }
+    }
   }
 
   prove every key, _ in @writes {
@@ -280,18 +340,17 @@ pub fn Transaction.commit(edit self, edit cluster: Cluster) -> Recheck {
 // read means that after one restart there's no later version left to cause another.
 fn Transaction.highest_involved(self, cluster: Cluster) -> Timestamp {
   claim succeeds
-    == ((every key in @reads { cluster.nodes.has(key.node) })
-      and every key, _ in @writes { cluster.nodes.has(key.node) })
+    == (@can_recheck(cluster) and every key, _ in @writes { cluster.nodes.has(key.node) })
   claim if succeeds {
     result >= @at and every key: Key {
-      if @reads.has(key) or @writes.has(key) {
+      if @has_read(key) or @writes.has(key) {
         cluster.nodes.get(key.node) is some(node) and node.latest <= result
       }
     }
   }
 
   var highest = @at
-  for key in @reads { highest = max(highest, cluster.latest_on(key.node)) }
+  for node in @nodes_read { highest = max(highest, cluster.latest_on(node)) }
   for key, _ in @writes { highest = max(highest, cluster.latest_on(key.node)) }
   highest
 }
@@ -303,31 +362,54 @@ fn Transaction.advance(edit self, to: Timestamp, edit cluster: Cluster) -> Reche
   claim if succeeds { result.to == to }
   claim (succeeds and result.change is none) == (old self).reads_hold_until(to, old cluster)
   claim if succeeds and result.change is none {
-    @at == to and every key in @reads { cluster.nodes[key.node].latest >= to }
+    @at == to and every key: Key {
+      if @has_read(key) { cluster.nodes[key.node].latest >= to }
+    }
   } else {
     @at == old @at
   }
 
-  recheck = Recheck { from: @at, to, read_count: @reads.size, change: @first_change(to, cluster) }
+  change = @first_change(to, edit cluster)
+  recheck = Recheck { from: @at, to, read_count: @reads.size, change }
   if recheck.change is not none { return recheck }
 
-  for key in @reads { cluster.witness(key.node, to) }
+  for node in @nodes_read { cluster.witness(node, to) }
 
   @at = to
   recheck
 }
 
-fn Transaction.first_change(self, to: Timestamp, cluster: Cluster) -> Change? {
-  claim succeeds == every key in @reads { cluster.nodes.has(key.node) }
-  claim if succeeds { (result is none) == @reads_hold_until(to, cluster) }
+fn Transaction.first_change(self, to: Timestamp, edit cluster: Cluster) -> Change? {
+  claim succeeds == @can_recheck(old cluster)
+  claim if succeeds { (result is none) == @reads_hold_until(to, old cluster) }
 
   // A restart would read them all again, so they all have to be up even if the first has changed.
-  for key in @reads { cluster.check_up(key.node) }
-  for key in @reads {
-    if cluster.history(key).next_change(@at) is some(at) and at <= to { return Change { key, at } }
+  for node in @nodes_read { cluster.check_up(node) }
+  for scope in @reads {
+    match scope {
+      :key(key) => if cluster.history(key).next_change(@at) is some(at) and at <= to {
+        return Change { key, at }
+      }
+      :prefix(prefix) => if @next_change_under(prefix, edit cluster) is some(change)
+          and change.at <= to {
+        return change
+      }
+    }
   }
 
   none
+}
+
+// The earliest change to a covered key since its timestamp. A tie goes to the first key.
+fn Transaction.next_change_under(self, prefix: Prefix, edit cluster: Cluster) -> Change? {
+  var earliest: Change? = none
+  for key in cluster.keys_under(prefix) {
+    at = cluster.history(key).next_change(@at) else continue
+    if earliest is some(found) and found.at <= at { continue }
+    earliest = Change { key, at, prefix }
+  }
+
+  earliest
 }
 
 // Starts again with nothing read or written. The window's ends stay as they were, since they depend
@@ -339,5 +421,6 @@ pub fn Transaction.restart(edit self, at: Timestamp) {
 
   @at = at
   @reads.clear()
+  @nodes_read.clear()
   @writes.clear()
 }

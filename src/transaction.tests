@@ -1,4 +1,7 @@
-import ./helpers { a_x, b_x, new_cluster, stamp }
+import ./helpers { a_x, b_x, everywhere, new_cluster, on, stamp }
+
+const a_y = Key { node: "a", name: "y" }
+const c_x = Key { node: "c", name: "x" }
 
 // A cluster where a's clock reads 1000, and b's is `ahead` of it.
 fn skewed_cluster(ahead: Int) -> Cluster {
@@ -61,7 +64,6 @@ test "a commit lands on all its nodes, above a read from a fast clock" {
   var cluster = skewed_cluster(8)
   var writer = Transaction.begin("c", edit cluster), reader = Transaction.begin("b", edit cluster)
   _ = reader.read(a_x, edit cluster)
-  c_x = Key { node: "c", name: "x" }
   for key in [a_x, c_x] { writer.write(key, "new") }
   expect writer.commit(edit cluster).change is none
 
@@ -94,4 +96,58 @@ test "nothing is committed if one of the nodes is down" {
   cluster.kill("b")
   expect writer.commit(edit cluster) fails NodeDown { node: "b" }
   expect cluster.history(a_x).versions.is_empty()
+}
+
+test "a scan doubts the newest covered version that's inside its own node's window" {
+  var cluster = skewed_cluster(8)
+  var reader = Transaction.begin("a", edit cluster)
+  plant(edit cluster, a_x, stamp(1008))  // The window on the gateway is closed.
+  plant(edit cluster, b_x, stamp(1003))
+  plant(edit cluster, c_x, stamp(1005))
+  plant(edit cluster, Key { node: "c", name: "y" }, stamp(1007))
+  doubt = reader.scan(everywhere("x"), edit cluster) else panic("nothing was in doubt")
+  expect doubt.key == c_x and doubt.window == Window { after: stamp(1000), through: stamp(1007) }
+  expect reader.at == stamp(1005)
+}
+
+test "a recheck names the first-made read that changed, and a prefix's earliest change" {
+  var cluster = skewed_cluster(8)
+  var reader = Transaction.begin("a", edit cluster)
+  _ = reader.scan(on("a", ""), edit cluster)
+  _ = reader.read(c_x, edit cluster)
+  plant(edit cluster, c_x, stamp(1001))
+  plant(edit cluster, a_y, stamp(1002))
+  plant(edit cluster, a_x, stamp(1003))
+  expect reader.commit(edit cluster).change
+    == Change { key: a_y, at: stamp(1002), prefix: on("a", "") }
+}
+
+test "a prefix has changed just if a covered key has, at or before the new timestamp" {
+  key = each(a_x, a_y)
+  changed_at = each(stamp(1005), stamp(1005, 1))
+  var cluster = skewed_cluster(8)
+  plant(edit cluster, b_x, stamp(1005))
+  var reader = Transaction.begin("a", edit cluster)
+  _ = reader.scan(on("a", "x"), edit cluster)
+  plant(edit cluster, key, changed_at)
+  expect reader.read(b_x, edit cluster).needs_restart()
+    == (key == a_x and changed_at == stamp(1005))
+}
+
+test "nothing commits beneath a scan, even on a node where it found nothing" {
+  var cluster = skewed_cluster(8)
+  var writer = Transaction.begin("c", edit cluster), reader = Transaction.begin("b", edit cluster)
+  _ = reader.scan(everywhere("x"), edit cluster)
+  writer.write(c_x, "new")
+  expect writer.commit(edit cluster).to > reader.at
+}
+
+test "a scan that's refused visits no node, whether it needs its own or an earlier read's" {
+  var cluster = skewed_cluster(8)
+  plant(edit cluster, b_x, stamp(1005))
+  var reader = Transaction.begin("a", edit cluster)
+  _ = reader.read(c_x, edit cluster)
+  cluster.kill("c")
+  expect reader.scan(each(everywhere("y"), on("b", "x")), edit cluster) fails NodeDown { node: "c" }
+  expect reader.observed.keys() == ["a", "c"] and reader.at == stamp(1000)
 }
