@@ -163,12 +163,13 @@ pub fn Cluster.history(self, key: Key) -> read History { @nodes[key.node].histor
 // The covered keys that have a version, in `show`'s order.
 pub fn Cluster.keys_under(edit self, prefix: Prefix) -> List<Key> {
   var keys = List<Key>()
-  for node in prefix.nodes {
-    @check_up(node)
-    keys += @nodes[node].keys_starting_with(prefix.start)
-  }
-
+  for node in prefix.nodes { keys += @keys_on(node, prefix.start) }
   keys
+}
+
+pub fn Cluster.keys_on(edit self, node: Str, start: Str) -> List<Key> {
+  @check_up(node)
+  @nodes[node].keys_starting_with(start)
 }
 
 pub fn Cluster.move_clocks(edit self, nodes: [Text], by: Int) { @clocks = @clocks.moved(nodes, by) }

@@ -1,5 +1,6 @@
 // A script's transaction, with the operations that it repeats when it has to restart.
 import ./cluster { Cluster }
+import ./prefix { Prefix, Scope }
 import ./record { Key }
 import ./script { Operation }
 import ./serial { bytes_of, has_run, value_after }
@@ -65,7 +66,9 @@ pub fn Job.perform(edit self, operation: Operation, edit cluster: Cluster, edit 
   }
 
   // A restart closes the window on the node that caused it.
-  claim if Transcript.restarted called { @transaction.window_on(operation.key().node).is_empty() }
+  claim if Transcript.restarted called {
+    @transaction.has_closed_window(operation.scope(), old @transaction)
+  }
 
   // It's refused only for a node that's down, and never partway through a restart.
   claim if (old self).is_sound(old cluster) {
@@ -73,8 +76,7 @@ pub fn Job.perform(edit self, operation: Operation, edit cluster: Cluster, edit 
       and if succeeds {
         @operations == old @operations + [operation]
       } else {
-        identical(self, old self)
-          and not (cluster.nodes.has(operation.key().node) and @transaction.can_recheck(cluster))
+        identical(self, old self) and not @transaction.can_read(operation.scope(), cluster)
       }
   }
 
@@ -82,7 +84,7 @@ pub fn Job.perform(edit self, operation: Operation, edit cluster: Cluster, edit 
   @attempt(operation, edit cluster, edit out) catch MustRestart(restart) { restart_at = restart.at }
   @operations.push(operation)
   if restart_at is some(at) { @restart(at, edit cluster, edit out) }
-  if operation is :get(_) | :append(_, _) { out.window_left(@transaction, cluster) }
+  if operation is :get(_) | :append(_, _) | :scan(_) { out.window_left(@transaction, cluster) }
 }
 
 pub fn Job.commit(edit self, edit cluster: Cluster, edit out: Transcript) {
@@ -181,16 +183,18 @@ fn Job.restart(edit self, first: Timestamp, edit cluster: Cluster, edit out: Tra
 }
 
 // How a read that's sent back leaves it: ready to restart at the far end of that node's window.
-spec fn Job.must_restart(self, at: Timestamp, key: Key, cluster: Cluster) -> Bool {
-  @transaction.observed.get(key.node) == at
-    and cluster.nodes.has(key.node)
-    and @transaction.can_recheck(cluster)
+spec fn Job.must_restart(self, at: Timestamp, scope: Scope, cluster: Cluster) -> Bool {
+  @transaction.can_read(scope, cluster) and any key: Key {
+    scope.covers(key)
+      and @transaction.observed.get(key.node) == at
+      and not @transaction.window_on(key.node).is_empty()
+  }
 }
 
-// Whether reading this key may need a node that's down.
-spec fn Job.is_blocked(self, key: Key, cluster: Cluster) -> Bool {
-  not @transaction.writes.has(key)
-    and not (cluster.nodes.has(key.node) and @transaction.can_recheck(cluster))
+// Whether this read may need a node that's down.
+spec fn Job.is_blocked(self, scope: Scope, cluster: Cluster) -> Bool {
+  not (scope is :key(key) and @transaction.writes.has(key))
+    and not @transaction.can_read(scope, cluster)
 }
 
 fn Job.attempt(edit self, operation: Operation, edit cluster: Cluster, edit out: Transcript) {
@@ -198,11 +202,9 @@ fn Job.attempt(edit self, operation: Operation, edit cluster: Cluster, edit out:
   claim @transaction.continues(old @transaction, old cluster, cluster)
   claim @transaction.has_only_advanced(old @transaction, old cluster)
   claim if fails MustRestart(restart) {
-    @must_restart(restart.at, operation.key(), cluster) and operation is :get(_) | :append(_, _)
+    @must_restart(restart.at, operation.scope(), cluster) and operation.is_read()
   } else if fails {
-    identical(self, old self)
-      and @is_blocked(operation.key(), cluster)
-      and operation is :get(_) | :append(_, _)
+    identical(self, old self) and @is_blocked(operation.scope(), cluster) and operation.is_read()
   }
 
   claim every done: [Operation] {
@@ -219,6 +221,7 @@ fn Job.attempt(edit self, operation: Operation, edit cluster: Cluster, edit out:
       before = @get(key, edit cluster, edit out)
       @write(key, if before is some(text) { "{text} {more}" } else { more }, edit out)
     }
+    :scan(prefix) => _ = @scan(prefix, edit cluster, edit out)
   }
 }
 
@@ -232,9 +235,9 @@ fn Job.get(edit self, key: Key, edit cluster: Cluster, edit out: Transcript) -> 
   claim @transaction.continues(old @transaction, old cluster, cluster)
   claim @transaction.has_only_advanced(old @transaction, old cluster)
   claim if fails MustRestart(restart) {
-    @must_restart(restart.at, key, cluster)
+    @must_restart(restart.at, :key(key), cluster)
   } else if fails {
-    identical(self, old self) and @is_blocked(key, cluster)
+    identical(self, old self) and @is_blocked(:key(key), cluster)
   }
 
   claim every other: Key {
@@ -283,4 +286,41 @@ fn Job.get(edit self, key: Key, edit cluster: Cluster, edit out: Transcript) -> 
 
   out.got(key, found.version)
   (try found.version).value
+}
+
+// Returns the keys of the entries that it listed.
+fn Job.scan(edit self, prefix: Prefix, edit cluster: Cluster, edit out: Transcript) -> List<Key> {
+  unvisited = prefix.nodes.filter(node => not @transaction.observed.has(node))
+  found = @transaction.scan(prefix, edit cluster)
+  for node in unvisited { out.first_visit(node, @transaction.observed[node]) }
+  if found is some(doubt) {
+    out.in_doubt(doubt.key, doubt.recheck.to, doubt.window)
+    out.rechecked(@name, doubt.recheck)
+    if doubt.recheck.change is not none {
+      fail MustRestart { at: @transaction.observed[doubt.key.node] }
+    }
+  }
+
+  var listed = List<Key>()
+  for key in @transaction.keys_under(prefix, edit cluster) {
+    if @list(key, cluster, edit out) { listed.push(key) }
+  }
+
+  out.counted(prefix, listed.size)
+  listed
+}
+
+// Says what `get` would of a key that has been scanned, except that it's nothing. Returns whether
+// it has a value.
+fn Job.list(self, key: Key, cluster: Cluster, edit out: Transcript) -> Bool {
+  if @transaction.writes.get(key) is some(value) {
+    if value is not none { out.got_own_write(key, value) }
+    return value is not none
+  }
+
+  history = cluster.history(key)
+  if history.next_change(@transaction.at) is some(at) { out.ignored(key, at, @transaction) }
+  version = history.version_at(@transaction.at) else return false
+  if version.value is not none { out.got(key, version) }
+  version.value is not none
 }

@@ -1,5 +1,5 @@
 import ./cluster { NodeDown }
-import ./helpers { a_x, b_x, new_cluster }
+import ./helpers { a_x, b_x, everywhere, new_cluster, on }
 
 fn begun(gateway: Str, operations: [Operation], edit cluster: Cluster) -> Job {
   var out = Transcript()
@@ -103,4 +103,26 @@ test "jobs that append to one key at the same time lose nothing" {
   var jobs = ["b", "a", "c"].map(node => begun(node, [:append(b_x, node)], edit cluster))
   for edit job in jobs { job.commit(edit cluster, edit out) }
   expect cluster.history(b_x).versions[3].value == "ready b a c"
+}
+
+test "a job's own write hides a version from its scan's list, but not from the doubt" {
+  var cluster = cluster_with_fast_commit()
+  var job = begun("a", [:delete(b_x), :put(a_x, "mine")], edit cluster)
+  expect job.said(:scan(everywhere("")), edit cluster) == [
+    "first visit to b, whose timestamps have reached 1008.1",
+    "first visit to c, whose timestamps have reached 0.0",
+    "version 1008.1 of b/x is in doubt: it's inside (1000.0, 1008.1]",
+    "job advances from 1000.0 to 1008.1: no earlier reads",
+    `a/x = "mine" (own write)`,
+    "1 entry under */",
+    "window: a none, b none, c none",
+  ]
+}
+
+test "a job's own write doesn't hide a change from its scan's recheck" {
+  var cluster = cluster_with_fast_commit()
+  var job = begun("a", [:put(a_x, "mine"), :scan(on("a", ""))], edit cluster)
+  commit_from("a", [:put(a_x, "theirs")], edit cluster)
+  expect job.said(:get(b_x), edit cluster)[2]
+    == "job can't advance to 1008.1: it scanned a/, where a/x changed at 1000.2"
 }

@@ -1,13 +1,17 @@
 // Parses a script, which has one step on each line.
+import ./prefix { Prefix, Scope }
 import ./record { Key }
 
-pub type Operation = get(Key) | put(Key, Text) | append(Key, Text) | delete(Key)
+pub type Operation = get(Key) | put(Key, Text) | append(Key, Text) | delete(Key) | scan(Prefix)
 
-pub spec fn Operation.key(self) -> Key {
+pub spec fn Operation.scope(self) -> Scope {
   match self {
-    :get(key) | :put(key, _) | :append(key, _) | :delete(key) => key
+    :get(key) | :put(key, _) | :append(key, _) | :delete(key) => :key(key)
+    :scan(prefix) => :prefix(prefix)
   }
 }
+
+pub spec fn Operation.is_read(self) -> Bool { self is :get(_) | :append(_, _) | :scan(_) }
 
 pub type Step =
   | tick(Int)
@@ -27,6 +31,7 @@ pub type Problem =
   | wrong_form(Verb)
   | unknown_node(Text)
   | bad_key(Text)
+  | bad_prefix(Text)
   | bad_number(Text)
   | negative_tick
 
@@ -40,6 +45,7 @@ pub table Verb | operands: Str {
   put          | "TRANSACTION NODE/NAME VALUE"
   append       | "TRANSACTION NODE/NAME VALUE"
   delete       | "TRANSACTION NODE/NAME"
+  scan         | "TRANSACTION NODE/START"
   commit       | "TRANSACTION"
   abort        | "TRANSACTION"
 }
@@ -50,6 +56,7 @@ pub fn Problem.message(self) -> Text {
     :wrong_form(verb) => "expected {verb.name} {verb.operands}"
     :unknown_node(name) => "there's no node called {name}"
     :bad_key(word) => "expected NODE/NAME, but found {word}"
+    :bad_prefix(word) => "expected NODE/START or */START, but found {word}"
     :bad_number(word) => "{word} isn't a whole number that fits in 64 bits"
     :negative_tick => "time can't pass backward; use drift to set a clock back"
   }
@@ -86,6 +93,7 @@ fn parse_step(line: Str, nodes: [Text]) -> Step {
     (:append, [name, key, _, ..]) =>
       :perform(name, :append(parse_key(key, nodes), after_words(line, words[..3])))
     (:delete, [name, key]) => :perform(name, :delete(parse_key(key, nodes)))
+    (:scan, [name, prefix]) => :perform(name, :scan(parse_prefix(prefix, nodes)))
     (:commit, [name]) => :commit(name)
     (:abort, [name]) => :abort(name)
     else => fail Problem.wrong_form(verb)
@@ -110,4 +118,11 @@ fn parse_key(word: Str, nodes: [Text]) -> Key {
   (node, some(name)) = word.cut('/') else fail Problem.bad_key(word)
   if node.is_empty() or name.is_empty() { fail Problem.bad_key(word) }
   Key { node: parse_node(node, nodes), name }
+}
+
+fn parse_prefix(word: Str, nodes: [Text]) -> Prefix {
+  (place, some(start)) = word.cut('/') else fail Problem.bad_prefix(word)
+  if place.is_empty() { fail Problem.bad_prefix(word) }
+  if place == "*" { return Prefix { place, nodes, start } }
+  Prefix { place, nodes: [parse_node(place, nodes)], start }
 }

@@ -1,4 +1,4 @@
-import ./helpers { a_x, b_x }
+import ./helpers { a_x, b_x, on }
 
 fn steps_of(script: Str) -> List<Step> { parse(script, ["a", "b"]).map(line => line.step) }
 
@@ -19,6 +19,23 @@ test "each kind of step" {
 test "a value is the rest of its line, and a name may have slashes" {
   expect steps_of("put\tt  a/météo/2026   run  #7 ")
     == [:perform("t", :put(Key { node: "a", name: "météo/2026" }, "run  #7"))]
+}
+
+test "a prefix is on one node or on all, and its start is literal and may be empty" {
+  start = each("", "x", "sea/2", "*", "/")
+  expect steps_of("scan t b/{start}") == [:perform("t", :scan(on("b", start)))]
+  expect steps_of("scan t */{start}")
+    == [:perform("t", :scan(Prefix { place: "*", nodes: ["a", "b"], start }))]
+}
+
+test "a prefix needs a slash and a known node, and only a prefix may use *" {
+  for prefix in ["a", "*", "/x"] {
+    expect complaint("scan t {prefix}") == "1: expected NODE/START or */START, but found {prefix}"
+  }
+
+  expect complaint("scan t a*/") == "1: there's no node called a*"
+  expect complaint("get t */x") == "1: there's no node called *"
+  expect complaint(each("scan t", "scan t a/ b/")) == "1: expected scan TRANSACTION NODE/START"
 }
 
 test "a mistake is reported with its line" {

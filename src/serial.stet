@@ -8,15 +8,16 @@ import ./transaction { Transaction }
 
 pub spec fn writes(operations: [Operation], key: Key) -> Bool {
   last = operations.last() else return false
-  writes(operations[..operations.size - 1], key) or (last.key() == key and last is not :get(_))
+  writes(operations[..operations.size - 1], key)
+    or (last.scope().covers(key) and last is not :get(_) | :scan(_))
 }
 
 // Whether they read the key from the catalog, and not just from their own writes.
 pub spec fn reads(operations: [Operation], key: Key) -> Bool {
   last = operations.last() else return false
   earlier = operations[..operations.size - 1]
-  reads(earlier, key)
-    or (last.key() == key and last is :get(_) | :append(_, _) and not writes(earlier, key))
+  if not (last.is_read() and last.scope().covers(key)) { return reads(earlier, key) }
+  reads(earlier, key) or last.scope() is :prefix(_) or not writes(earlier, key)
 }
 
 pub spec fn bytes_of(value: Text?) -> [u8]? { (try value).bytes }
@@ -27,9 +28,9 @@ pub spec fn value_after(operations: [Operation], key: Key, found: Version?) -> [
 
   last = operations.last() else return value_of(found)
   before = value_after(operations[..operations.size - 1], key, found)
-  if last.key() != key { return before }
+  if not last.scope().covers(key) { return before }
   match last {
-    :get(_) => before
+    :get(_) | :scan(_) => before
     :put(_, text) => text.bytes
     :append(_, more) => if before is some(text) { text + [' '] + more.bytes } else { more.bytes }
     :delete(_) => none

@@ -6,6 +6,7 @@
 // doubt, and the transaction has to see it.
 import ./cluster { Cluster, NodeDown }
 import ./history { Version, is_newest }
+import ./names { Names }
 import ./prefix { Prefix, Scope }
 import ./record { Commit, Key }
 import ./timestamp { Timestamp, end_of }
@@ -18,6 +19,7 @@ pub type Transaction {
   pub readonly reads: Set<Scope> = Set(),        // in the order that they were first made
   nodes_read: Set<Text> = Set(),                 // the nodes of those reads, in the same order
   pub readonly writes: Map<Key, Text?> = Map(),  // held at the gateway until it commits
+  written: Map<Text, Names> = Map(),             // the keys of those writes, by node
 
   // The cluster just before it began, unless the skew was over the limit.
   promised: ProofOnly<Cluster?>,
@@ -103,6 +105,21 @@ pub spec fn Transaction.continues(
 pub spec fn Transaction.can_recheck(self, cluster: Cluster) -> Bool {
   every key: Key {
     if @has_read(key) { cluster.nodes.has(key.node) }
+  }
+}
+
+pub spec fn Transaction.can_read(self, scope: Scope, cluster: Cluster) -> Bool {
+  @can_recheck(cluster) and every key: Key {
+    if scope.covers(key) { cluster.nodes.has(key.node) }
+  }
+}
+
+// Whether a window that was open `before`, on one of the scope's nodes, is now closed.
+pub spec fn Transaction.has_closed_window(self, scope: Scope, before: Transaction) -> Bool {
+  any key: Key {
+    scope.covers(key)
+      and @window_on(key.node).is_empty()
+      and not before.window_on(key.node).is_empty()
   }
 }
 
@@ -266,8 +283,27 @@ fn Transaction.newest_in_doubt(self, keys: [Key], cluster: Cluster) -> Change? {
   newest
 }
 
+// The covered keys that have a version or that it has written, in `show`'s order.
+pub fn Transaction.keys_under(edit self, prefix: Prefix, edit cluster: Cluster) -> List<Key> {
+  var keys = List<Key>()
+  for node in prefix.nodes {
+    var here = cluster.keys_on(node, prefix.start)
+    if edit @written.get(node) is some(names) {
+      here += names.starting_with(prefix.start).map(name => Key { node, name })
+    }
+
+    here.sort()
+    here.dedup()
+    keys += here
+  }
+
+  keys
+}
+
 // A write with no value deletes the key.
-pub fn Transaction.write(edit self, key: Key, take value: Text?) { @writes[key] = value }
+pub fn Transaction.write(edit self, key: Key, take value: Text?) {
+  if @writes.put(key, value) is none { @written.get_or_insert(key.node, Names()).add(key.name) }
+}
 
 // Advances to a new timestamp and applies the writes there, unless the recheck finds a change.
 pub fn Transaction.commit(edit self, edit cluster: Cluster) -> Recheck {
@@ -423,4 +459,5 @@ pub fn Transaction.restart(edit self, at: Timestamp) {
   @reads.clear()
   @nodes_read.clear()
   @writes.clear()
+  @written.clear()
 }

@@ -2,6 +2,7 @@
 import json
 import ./cluster { Cluster }
 import ./history { Version }
+import ./prefix { Prefix }
 import ./record { Key }
 import ./timestamp { Timestamp }
 import ./transaction { Recheck, Transaction, Window }
@@ -65,7 +66,12 @@ pub fn Transcript.ignored(edit self, key: Key, at: Timestamp, transaction: Trans
 
 pub fn Transcript.rechecked(edit self, name: Str, recheck: Recheck) {
   if recheck.change is some(change) {
-    @say("{name} can't advance to {recheck.to}: it read {change.key}, which changed at {change.at}")
+    subject = match change.prefix {
+      some(prefix) => "it scanned {prefix}, where {change.key}"
+      none => "it read {change.key}, which"
+    }
+
+    @say("{name} can't advance to {recheck.to}: {subject} changed at {change.at}")
     return
   }
 
@@ -91,6 +97,10 @@ pub fn Transcript.got(edit self, key: Key, version: Version?) {
 
 pub fn Transcript.got_own_write(edit self, key: Key, value: Text?) {
   @say("{key} = {value_text(value)} (own write)")
+}
+
+pub fn Transcript.counted(edit self, prefix: Prefix, count: Int) {
+  @say("{count.with_noun("entry", "entries")} under {prefix}")
 }
 
 pub fn Transcript.wrote(edit self, key: Key, value: Text?) {
