@@ -13,6 +13,8 @@ data Reader {
   visits: Map<Text, Int>,          // by node, how many writes there were at its first visit
   owed: Int,                       // how many of the writes so far it's promised to see
   seen: List<(Text, Time?)> = [],  // each key and version that it has read since it last restarted
+  scanned: List<Text> = [],        // each prefix, since then too
+  own: Map<Text, Bool> = Map(),    // whether each key that it has written since then has a value
   steps: List<List<Text>> = [],
 }
 
@@ -22,8 +24,10 @@ pub type Audit {
   furthest: Int = 1000,
   writes: List<Write> = [],  // in the order that they were acknowledged
   readers: Map<Text, Reader> = Map(),
-  last_begun: Map<Text, Time> = Map(),    // by node
-  read_through: Map<Text, Time> = Map(),  // by key
+  last_begun: Map<Text, Time> = Map(),       // by node
+  read_through: Map<Text, Time> = Map(),     // by key
+  scanned_through: Map<Text, Time> = Map(),  // by prefix
+  listed: List<Text> = [],                   // each key that the current step has given a value for
 }
 
 pub fn Audit.new(nodes: [Text], max_skew: Int) -> Audit {
@@ -38,12 +42,20 @@ fn time_of(word: Str) -> Time {
 
 fn node_of(key: Str) -> Str { key.cut('/').0 }
 
+fn covers(prefix: Str, key: Str) -> Bool {
+  (node, start) = prefix.cut('/')
+  (node == "*" or node == node_of(key)) and key[node_of(key).size + 1..].starts_with(start else "")
+}
+
 fn Audit.newest(self, key: Str, at: Time) -> Write? {
   @writes.filter(write => write.key == key and write.at <= at).max_by(write => write.at)
 }
 
+fn Reader.has_scanned(self, key: Str) -> Bool { @scanned.any(prefix => covers(prefix, key)) }
+
 fn Audit.still_holds(self, reader: Reader, at: Time) -> Bool {
   reader.seen.all(((key, version)) => @newest(key, at)?.at == version)
+    and not @writes.any(write => reader.at < write.at <= at and reader.has_scanned(write.key))
 }
 
 pub fn Audit.check(edit self, step: Str, transcript: Str) {
@@ -58,10 +70,12 @@ pub fn Audit.check(edit self, step: Str, transcript: Str) {
     ["tick", by] => for _, edit reading in @clocks { reading += by.to_int() else panic("{step}") }
     ["drift", node, by] => @clocks[node] += by.to_int() else panic("{step}")
     ["begin", name, _, node] => @begin(name, node, time_of(lines[0].words().list()[3]))
-    ["get" | "put" | "append" | "delete" | "commit", name, ..] => {
+    ["get" | "put" | "append" | "delete" | "scan" | "commit", name, ..] => {
       @readers[name].steps.push(words)
+      @listed.clear()
       for line in lines { @check_line(name, line) }
       if words[0] == "get" { expect lines[lines.size - 2].starts_with("{words[2]} = ") }
+      if words[0] == "scan" { expect transcript.contains(" under {words[2]}\n") }
       if words[0] == "commit" {
         expect transcript.contains("commits") and transcript.count("restarts") <= 1
       }
@@ -92,6 +106,12 @@ fn Audit.check_line(edit self, name: Str, line: Str) {
       expect time_of(from) == reader.at < time_of(to) and @still_holds(reader, time_of(to))
       @readers[name].at = time_of(to)
       for (key, _) in reader.seen { @note_read(key, time_of(to)) }
+      for prefix in reader.scanned { @note_scan(prefix, time_of(to)) }
+    }
+    [_, "can't", "advance", _, to, _, "scanned", listed, _, key, _, _, changed] => {
+      prefix = listed.trim_chars(punctuation)
+      expect reader.scanned.has(prefix) and covers(prefix, key)
+      expect reader.at < @writes[@position_of(key, changed)].at <= time_of(to)
     }
     [_, "can't", "advance", _, to, _, _, listed, _, _, _, changed] => {
       expect not @still_holds(reader, time_of(to))
@@ -99,7 +119,13 @@ fn Audit.check_line(edit self, name: Str, line: Str) {
       expect reader.seen.any(((seen, _)) => seen == key)
       expect reader.at < @writes[@position_of(key, changed)].at <= time_of(to)
     }
-    [_, "restarts", _, at, ..] => @readers[name] = Reader { ..reader, at: time_of(at), seen: [] }
+    [_, "restarts", _, at, ..] => @readers[name] = Reader {
+      ..reader,
+      at: time_of(at),
+      seen: [],
+      scanned: [],
+      own: Map(),
+    }
     [_, "commits", _, at] => {
       expect time_of(at) == reader.at
       @commit(reader)
@@ -112,10 +138,30 @@ fn Audit.check_line(edit self, name: Str, line: Str) {
       expect @writes[..reader.owed].all(write => write.key != key or write.at <= reader.at)
       @readers[name].seen.push((key, version?.at))
       @note_read(key, reader.at)
+      @listed.push(key)
     }
-    [_, "=" | "will", ..] => {}  // Its own writes are judged by what others read after the commit.
+    // The values of its own writes are judged by what others read after the commit.
+    [key, "=", ..] => @listed.push(key)
+    [key, "will", _, value, ..] => @readers[name].own[key] = value != "nothing"
+    [count, "entry" | "entries", _, prefix] => @check_scan(name, prefix, count)
     else => @check_explanation(name, line)
   }
+}
+
+// The lines just before a scan's count have to be all the entries under its prefix.
+fn Audit.check_scan(edit self, name: Str, prefix: Str, count: Str) {
+  reader = copy @readers[name]
+  known = Set.of(@writes.map(write => write.key) + reader.own.keys()).keys()
+  entries = known.filter(
+    key => covers(prefix, key)
+      and (reader.own.get(key) else (@newest(key, reader.at)?.value is not none))
+  )
+  expect count == "{entries.size}" and @listed.last_items(entries.size) == entries.sorted()
+
+  // Rule 1.
+  expect @writes[..reader.owed].all(write => not covers(prefix, write.key) or write.at <= reader.at)
+  @readers[name].scanned.push(prefix)
+  @note_scan(prefix, reader.at)
 }
 
 fn Audit.position_of(self, key: Str, version: Str) -> Int {
@@ -173,6 +219,10 @@ fn Audit.note_read(edit self, key: Str, at: Time) {
   @read_through[key] = max(at, @read_through.get(key) else at)
 }
 
+fn Audit.note_scan(edit self, prefix: Str, at: Time) {
+  @scanned_through[prefix] = max(at, @scanned_through.get(prefix) else at)
+}
+
 // Works out the writes as if the whole transaction ran alone, after all that has been acknowledged.
 fn Audit.commit(edit self, reader: Reader) {
   var values = Map<Text, Text?>()
@@ -198,6 +248,13 @@ fn Audit.commit(edit self, reader: Reader) {
     if @read_through.get(key) is some(read_at) {
       expect read_at < reader.at
         or (read_at == reader.at and reader.seen.any(((seen, _)) => seen == key))
+    }
+
+    // Rule 6.
+    for prefix, scanned_at in @scanned_through {
+      if covers(prefix, key) {
+        expect scanned_at < reader.at or (scanned_at == reader.at and reader.scanned.has(prefix))
+      }
     }
 
     expect @writes.all(write => write.key != key or write.at < reader.at)

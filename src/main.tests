@@ -229,8 +229,8 @@ test "random scripts match the model on a store's files, from one run to the nex
   has_wild_clocks: Bool,
 ) with scenarios {
   scenarios.run(main, autostart: false, () => {
-    expect run_command("init db a b c --max-skew {max_skew}") == CommandResult {}
-    var rng = random.new(seed), model = Model(["a", "b", "c"], max_skew)
+    expect run_command("init db c a b --max-skew {max_skew}") == CommandResult {}
+    var rng = random.new(seed), model = Model(["c", "a", "b"], max_skew)
     for _ in 0..3 {
       check_random_run(80, has_wild_clocks, edit model, edit rng)
       power_loss()

@@ -4,6 +4,7 @@ import random
 
 type Time = (Int, Int)
 type Words = List<Text>
+type Source = key(Text) | prefix(Text)
 
 data Write { key: Text, at: Time, value: Text? }
 data Machine { clock: Int = 1000, is_up: Bool = true, latest: Time = (0, 0), saved: Time = (0, 0) }
@@ -15,7 +16,7 @@ data Client {
   limit: Time,
   visits: Map<Text, Time>,
   steps: List<Words> = [],
-  reads: List<Text> = [],
+  reads: List<Source> = [],
   writes: Map<Text, Text?> = Map(),
 }
 
@@ -35,6 +36,10 @@ pub fn Model.new(nodes: [Text], max_skew: Int) -> Model {
 }
 
 fn node_of(key: Str) -> Str { key.cut('/').0 }
+
+fn covers(prefix: Str, key: Str) -> Bool {
+  key.starts_with(prefix.replace("*/", "{node_of(key)}/"))
+}
 
 fn shown(at: Time) -> Text {
   if at.1 == Int.max_value() { "{at.0}.*" } else { "{at.0}.{at.1}" }
@@ -57,11 +62,13 @@ fn Client.window(self, node: Str) -> Text {
 pub fn Model.random_step(self, edit rng: random.Rng, has_wild_clocks: Bool) -> Text {
   node = @machines.keys()[rng.below(@machines.size)]
   name = "t{rng.below(4)}"
-  key = "{node}/k{rng.below(2)}"
+  key = "{node}/{["k0", "k0", "k1", "k1", "k10"][rng.below(5)]}"
+  prefix =
+    "{if rng.below(3) == 0 { "*" } else { node }}/{["", "k0", "k1", "k10", "z"][rng.below(5)]}"
   if not @machines[node].is_up and rng.below(2) == 0 { return "start {node}" }
   if not @clients.has(name) { return "begin {name} at {node}" }
 
-  match rng.below(30) {
+  match rng.below(34) {
     0 => "kill {node}"
     1 => "abort {name}"
     2..=3 => "tick {rng.below(8)}"
@@ -76,6 +83,7 @@ pub fn Model.random_step(self, edit rng: random.Rng, has_wild_clocks: Bool) -> T
     9..=11 => "put {name} {key} v{rng.below(1000)}"
     12..=14 => "append {name} {key} v{rng.below(1000)}"
     15..=19 => "commit {name}"
+    20..=23 => "scan {name} {prefix}"
     else => "get {name} {key}"
   }
 }
@@ -92,9 +100,16 @@ pub fn Model.finish(edit self) -> Text {
   left_open.map(name => "{name} was left open, and is aborted\n").join("")
 }
 
-// What `show` should print, if the nodes' names are in order.
+// What `show` should print.
 pub fn Model.listing(self) -> Text {
-  @commits.sorted_by(write => write.key[..]).map(write => "{write.line()}\n").join("")
+  @commits
+    .sorted_by(write => @place_in_listing(write.key))
+    .map(write => "{write.line()}\n")
+    .join("")
+}
+
+fn Model.place_in_listing(self, key: Str) -> (Int, Text) {
+  (@machines.position(node_of(key)) else panic("{key} is on no node"), key)
 }
 
 // What the transcript should say of this step.
@@ -131,7 +146,7 @@ fn Model.carry_out(edit self, words: Words) {
         else => {
           client.steps.push(words)
           if @attempt(edit client, words) is some(at) { @restart(edit client, at) }
-          if words[0] is "get" | "append" { @show_windows(client) }
+          if words[0] is "get" | "append" | "scan" { @show_windows(client) }
           @clients[words[1]] = client
         }
       }
@@ -212,6 +227,8 @@ fn Model.show_windows(edit self, client: Client) {
 
 // Returns the timestamp to restart at, if the client has to.
 fn Model.attempt(edit self, edit client: Client, step: Words) -> Time? {
+  if step[0] == "scan" { return @scan(edit client, step[2]) }
+
   key = step[2]
   if step[0] is "get" | "append" {
     if client.writes.get(key) is some(own) {
@@ -248,44 +265,104 @@ fn Model.next_write(self, key: Str, at: Time) -> Time? {
   @commits.filter(write => write.key == key and write.at > at).map(write => write.at).min()
 }
 
-fn Model.read(edit self, edit client: Client, key: Str) -> Time? {
-  node = node_of(key)
-  @need(node)
-  if not client.visits.has(node) {
+fn Model.nodes_in(self, source: Source) -> List<Text> {
+  match source {
+    :prefix(prefix) if node_of(prefix) == "*" => @machines.keys()
+    :key(word) | :prefix(word) => [Text(node_of(word))]
+  }
+}
+
+// In `show`'s order, and then oldest first.
+fn Model.writes_in(self, source: Source) -> List<Write> {
+  covered = @commits.filter(write => match source {
+    :key(key) => write.key == key
+    :prefix(prefix) => covers(prefix, write.key)
+  })
+
+  covered.sorted_by(write => @place_in_listing(write.key))
+}
+
+// Visits the nodes and settles any doubt. Returns the timestamp to restart at, if the client has
+// to.
+fn Model.look(edit self, edit client: Client, source: Source) -> Time? {
+  for node in @nodes_in(source) {
+    @need(node)
+    if client.visits.has(node) { continue }
     client.visits[node] = @machines[node].latest
     @lines.push("first visit to {node}, whose timestamps have reached {shown(client.visits[node])}")
   }
 
-  if @newest(key, client.window_end(node)) is some(doubtful) and doubtful.at > client.at {
-    window = client.window(node)
-    @lines.push("version {shown(doubtful.at)} of {key} is in doubt: it's inside {window}")
-    if not @advance(edit client, doubtful.at) { return client.visits[node] }
+  in_windows = @writes_in(source)
+    .filter(write => client.at < write.at <= client.window_end(node_of(write.key)))
+  newest = in_windows.map(write => write.at).max()
+  if in_windows.first_where(write => newest == write.at) is some(doubtful) {
+    window = client.window(node_of(doubtful.key))
+    @lines.push("version {shown(doubtful.at)} of {doubtful.key} is in doubt: it's inside {window}")
+    if not @advance(edit client, doubtful.at) { return client.visits[node_of(doubtful.key)] }
   }
 
-  if @next_write(key, client.at) is some(later) {
-    reason = if later > client.limit {
-      "it's past the skew limit, {shown(client.limit)}"
-    } else {
-      "it was written after the first visit to {node}"
-    }
-
-    @lines.push("version {shown(later)} of {key} is ignored: {reason}")
-  }
-
-  @lines.push(@newest(key, client.at)?.line() else "{key} = nothing (no version)")
-  @raise(node, client.at)
-  _ = client.reads.push_unique(key)
+  for node in @nodes_in(source) { @raise(node, client.at) }
+  _ = client.reads.push_unique(source)
   none
 }
 
-fn Model.advance(edit self, edit client: Client, to: Time) -> Bool {
-  for key in client.reads { @need(node_of(key)) }
-  for key in client.reads {
-    if @next_write(key, client.at) is some(at) and at <= to {
-      reason = "it read {key}, which changed at {shown(at)}"
-      @lines.push("{client.name} can't advance to {shown(to)}: {reason}")
-      return false
+fn Model.note_ignored(edit self, client: Client, key: Str) {
+  later = @next_write(key, client.at) else return
+  reason = if later > client.limit {
+    "it's past the skew limit, {shown(client.limit)}"
+  } else {
+    "it was written after the first visit to {node_of(key)}"
+  }
+
+  @lines.push("version {shown(later)} of {key} is ignored: {reason}")
+}
+
+fn Model.read(edit self, edit client: Client, key: Str) -> Time? {
+  if @look(edit client, :key(key)) is some(restart_at) { return restart_at }
+  @note_ignored(client, key)
+  @lines.push(@newest(key, client.at)?.line() else "{key} = nothing (no version)")
+  none
+}
+
+fn Model.scan(edit self, edit client: Client, prefix: Str) -> Time? {
+  if @look(edit client, :prefix(prefix)) is some(restart_at) { return restart_at }
+
+  keys = Set.of(@commits.map(write => write.key) + client.writes.keys()).keys()
+  var listed = List<Text>()
+  for key in keys.filter(key => covers(prefix, key)).sorted_by(key => @place_in_listing(key)) {
+    if client.writes.get(key) is some(own) {
+      if own is none { continue }
+      @lines.push("{key} = {quoted(own)} (own write)")
+    } else {
+      @note_ignored(client, key)
+      write = @newest(key, client.at) else continue
+      if write.value is none { continue }
+      @lines.push(write.line())
     }
+
+    listed.push(key)
+  }
+
+  @lines.push("{listed.size} {if listed.size == 1 { "entry" } else { "entries" }} under {prefix}")
+  none
+}
+
+fn Model.nodes_read(self, client: Client) -> List<Text> {
+  client.reads.flat_map(source => @nodes_in(source))
+}
+
+fn Model.advance(edit self, edit client: Client, to: Time) -> Bool {
+  for node in @nodes_read(client) { @need(node) }
+  for source in client.reads {
+    changes = @writes_in(source).filter(write => client.at < write.at <= to)
+    change = changes.sorted_by(write => write.at).first() else continue
+    reason = match source {
+      :key(key) => "it read {key}, which changed at {shown(change.at)}"
+      :prefix(prefix) => "it scanned {prefix}, where {change.key} changed at {shown(change.at)}"
+    }
+
+    @lines.push("{client.name} can't advance to {shown(to)}: {reason}")
+    return false
   }
 
   reason = match client.reads.size {
@@ -295,7 +372,7 @@ fn Model.advance(edit self, edit client: Client, to: Time) -> Bool {
   }
 
   @lines.push("{client.name} advances from {shown(client.at)} to {shown(to)}: {reason}")
-  for key in client.reads { @raise(node_of(key), to) }
+  for node in @nodes_read(client) { @raise(node, to) }
   client.at = to
   true
 }
@@ -314,9 +391,9 @@ fn Model.restart(edit self, edit client: Client, at: Time) {
 
 fn Model.commit(edit self, edit client: Client) {
   while not client.writes.is_empty() {
-    for key in client.reads + client.writes.keys() {
-      @need(node_of(key))
-      @raise(client.gateway, @machines[node_of(key)].latest)
+    for node in @nodes_read(client) + client.writes.keys().map(key => Text(node_of(key))) {
+      @need(node)
+      @raise(client.gateway, @machines[node].latest)
     }
 
     at = @issue(client.gateway)

@@ -34,7 +34,7 @@ test "random scripts reach every decision" {
   for seed in 0..20 { all += audited_run(u64(seed), false) }
   for words in [
     "in doubt", "reads unchanged", "restarts", "past the skew", "after the first", "resume",
-    "refused",
+    "refused", "it read", "it scanned", "entries under",
   ] {
     expect all.count(words) >= 10
   }
