@@ -70,12 +70,12 @@ pub fn Audit.check(edit self, step: Str, transcript: Str) {
     ["tick", by] => for _, edit reading in @clocks { reading += by.to_int() else panic("{step}") }
     ["drift", node, by] => @clocks[node] += by.to_int() else panic("{step}")
     ["begin", name, _, node] => @begin(name, node, time_of(lines[0].words().list()[3]))
-    ["get" | "put" | "append" | "delete" | "scan" | "commit", name, ..] => {
+    ["get" | "put" | "append" | "delete" | "scan" | "clear" | "commit", name, ..] => {
       @readers[name].steps.push(words)
       @listed.clear()
       for line in lines { @check_line(name, line) }
       if words[0] == "get" { expect lines[lines.size - 2].starts_with("{words[2]} = ") }
-      if words[0] == "scan" { expect transcript.contains(" under {words[2]}\n") }
+      if words[0] is "scan" | "clear" { expect transcript.contains(" under {words[2]}\n") }
       if words[0] == "commit" {
         expect transcript.contains("commits") and transcript.count("restarts") <= 1
       }
@@ -223,6 +223,11 @@ fn Audit.note_scan(edit self, prefix: Str, at: Time) {
   @scanned_through[prefix] = max(at, @scanned_through.get(prefix) else at)
 }
 
+fn Audit.last_value(self, key: Str, own: Map<Text, Text?>) -> Text? {
+  if own.get(key) is some(value) { return value }
+  (try @writes.last_where(write => write.key == key)).value
+}
+
 // Works out the writes as if the whole transaction ran alone, after all that has been acknowledged.
 fn Audit.commit(edit self, reader: Reader) {
   var values = Map<Text, Text?>()
@@ -230,18 +235,20 @@ fn Audit.commit(edit self, reader: Reader) {
     match step[..] {
       ["put", _, key, value] => values[key] = value
       ["delete", _, key] => values[key] = none
-      ["append", _, key, more] => {
-        var before: Text? = none
-        for write in @writes {
-          if write.key == key { before = write.value }
-        }
-
-        if values.get(key) is some(own) { before = own }
-        values[key] = if before is some(text) { "{text} {more}" } else { more }
+      ["append", _, key, more] => values[key] = if @last_value(key, values) is some(text) {
+        "{text} {more}"
+      } else {
+        more
+      }
+      // Rule 7.
+      ["clear", _, prefix] => for key in @writes.map(write => write.key) + values.keys() {
+        if covers(prefix, key) and @last_value(key, values) is not none { values[key] = none }
       }
       else => {}
     }
   }
+
+  expect reader.own == Map.of_pairs(values.map((key, value) => (key, value is not none)))
 
   // Rule 4: nothing lands beneath a read or another version.
   for key, value in values {

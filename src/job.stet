@@ -84,7 +84,7 @@ pub fn Job.perform(edit self, operation: Operation, edit cluster: Cluster, edit 
   @attempt(operation, edit cluster, edit out) catch MustRestart(restart) { restart_at = restart.at }
   @operations.push(operation)
   if restart_at is some(at) { @restart(at, edit cluster, edit out) }
-  if operation is :get(_) | :append(_, _) | :scan(_) { out.window_left(@transaction, cluster) }
+  if operation.is_read() { out.window_left(@transaction, cluster) }
 }
 
 pub fn Job.commit(edit self, edit cluster: Cluster, edit out: Transcript) {
@@ -106,8 +106,9 @@ pub fn Job.commit(edit self, edit cluster: Cluster, edit out: Transcript) {
     identical(self, old self) and not @transaction.can_commit(cluster)
   }
 
-  // A job that only read has seen one moment of the catalog, and can end there.
-  while not @transaction.writes.is_empty() {
+  // A job that only read has seen one moment of the catalog, and can end there. A clear that found
+  // nothing can't, since there may be something to delete by now.
+  while @operations.any(operation => operation.is_write()) {
     invariant cluster.has_only_aged(old cluster)
     invariant @transaction.continues(old @transaction, old cluster, cluster)
     invariant if Transcript.restarted never called { identical(self, old self) }
@@ -222,6 +223,9 @@ fn Job.attempt(edit self, operation: Operation, edit cluster: Cluster, edit out:
       @write(key, if before is some(text) { "{text} {more}" } else { more }, edit out)
     }
     :scan(prefix) => _ = @scan(prefix, edit cluster, edit out)
+    :clear(prefix) => for key in @scan(prefix, edit cluster, edit out) {
+      @write(key, none, edit out)
+    }
   }
 }
 

@@ -126,3 +126,20 @@ test "a job's own write doesn't hide a change from its scan's recheck" {
   expect job.said(:get(b_x), edit cluster)[2]
     == "job can't advance to 1008.1: it scanned a/, where a/x changed at 1000.2"
 }
+
+test "a clear deletes what's there when it commits, and keeps what its job wrote afterward" {
+  var cluster = cluster_with_fast_commit(), out = Transcript()
+  c_x = Key { node: "c", name: "x" }
+  var job = begun("a", [:clear(everywhere("x")), :append(b_x, "kept")], edit cluster)
+  commit_from("c", [:put(c_x, "theirs")], edit cluster)
+  job.commit(edit cluster, edit out)
+  expect cluster.history(b_x).versions.map(version => version.value) == ["ready", "kept"]
+  expect cluster.history(c_x).versions.map(version => version.value) == ["theirs", none]
+}
+
+test "a clear that found nothing still needs its nodes to commit" {
+  var cluster = new_cluster(), out = Transcript()
+  var job = begun("a", [:clear(on("b", ""))], edit cluster)
+  cluster.kill("b")
+  expect job.commit(edit cluster, edit out) fails NodeDown { node: "b" }
+}

@@ -68,7 +68,7 @@ pub fn Model.random_step(self, edit rng: random.Rng, has_wild_clocks: Bool) -> T
   if not @machines[node].is_up and rng.below(2) == 0 { return "start {node}" }
   if not @clients.has(name) { return "begin {name} at {node}" }
 
-  match rng.below(34) {
+  match rng.below(36) {
     0 => "kill {node}"
     1 => "abort {name}"
     2..=3 => "tick {rng.below(8)}"
@@ -84,6 +84,7 @@ pub fn Model.random_step(self, edit rng: random.Rng, has_wild_clocks: Bool) -> T
     12..=14 => "append {name} {key} v{rng.below(1000)}"
     15..=19 => "commit {name}"
     20..=23 => "scan {name} {prefix}"
+    24..=25 => "clear {name} {prefix}"
     else => "get {name} {key}"
   }
 }
@@ -146,7 +147,7 @@ fn Model.carry_out(edit self, words: Words) {
         else => {
           client.steps.push(words)
           if @attempt(edit client, words) is some(at) { @restart(edit client, at) }
-          if words[0] is "get" | "append" | "scan" { @show_windows(client) }
+          if words[0] is "get" | "append" | "scan" | "clear" { @show_windows(client) }
           @clients[words[1]] = client
         }
       }
@@ -227,7 +228,7 @@ fn Model.show_windows(edit self, client: Client) {
 
 // Returns the timestamp to restart at, if the client has to.
 fn Model.attempt(edit self, edit client: Client, step: Words) -> Time? {
-  if step[0] == "scan" { return @scan(edit client, step[2]) }
+  if step[0] is "scan" | "clear" { return @scan(edit client, step[2], step[0] == "clear") }
 
   key = step[2]
   if step[0] is "get" | "append" {
@@ -324,7 +325,7 @@ fn Model.read(edit self, edit client: Client, key: Str) -> Time? {
   none
 }
 
-fn Model.scan(edit self, edit client: Client, prefix: Str) -> Time? {
+fn Model.scan(edit self, edit client: Client, prefix: Str, should_clear: Bool) -> Time? {
   if @look(edit client, :prefix(prefix)) is some(restart_at) { return restart_at }
 
   keys = Set.of(@commits.map(write => write.key) + client.writes.keys()).keys()
@@ -344,6 +345,13 @@ fn Model.scan(edit self, edit client: Client, prefix: Str) -> Time? {
   }
 
   @lines.push("{listed.size} {if listed.size == 1 { "entry" } else { "entries" }} under {prefix}")
+  if should_clear {
+    for key in listed {
+      client.writes[key] = none
+      @lines.push("{key} will be nothing on commit")
+    }
+  }
+
   none
 }
 
@@ -390,7 +398,7 @@ fn Model.restart(edit self, edit client: Client, at: Time) {
 }
 
 fn Model.commit(edit self, edit client: Client) {
-  while not client.writes.is_empty() {
+  while not client.writes.is_empty() or client.steps.any(step => step[0] == "clear") {
     for node in @nodes_read(client) + client.writes.keys().map(key => Text(node_of(key))) {
       @need(node)
       @raise(client.gateway, @machines[node].latest)

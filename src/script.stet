@@ -2,16 +2,24 @@
 import ./prefix { Prefix, Scope }
 import ./record { Key }
 
-pub type Operation = get(Key) | put(Key, Text) | append(Key, Text) | delete(Key) | scan(Prefix)
+pub type Operation =
+  | get(Key)
+  | put(Key, Text)
+  | append(Key, Text)
+  | delete(Key)
+  | scan(Prefix)
+  | clear(Prefix)
 
 pub spec fn Operation.scope(self) -> Scope {
   match self {
     :get(key) | :put(key, _) | :append(key, _) | :delete(key) => :key(key)
-    :scan(prefix) => :prefix(prefix)
+    :scan(prefix) | :clear(prefix) => :prefix(prefix)
   }
 }
 
-pub spec fn Operation.is_read(self) -> Bool { self is :get(_) | :append(_, _) | :scan(_) }
+pub fn Operation.is_read(self) -> Bool { self is not :put(_, _) | :delete(_) }
+
+pub fn Operation.is_write(self) -> Bool { self is not :get(_) | :scan(_) }
 
 pub type Step =
   | tick(Int)
@@ -46,6 +54,7 @@ pub table Verb | operands: Str {
   append       | "TRANSACTION NODE/NAME VALUE"
   delete       | "TRANSACTION NODE/NAME"
   scan         | "TRANSACTION NODE/START"
+  clear        | "TRANSACTION NODE/START"
   commit       | "TRANSACTION"
   abort        | "TRANSACTION"
 }
@@ -94,6 +103,7 @@ fn parse_step(line: Str, nodes: [Text]) -> Step {
       :perform(name, :append(parse_key(key, nodes), after_words(line, words[..3])))
     (:delete, [name, key]) => :perform(name, :delete(parse_key(key, nodes)))
     (:scan, [name, prefix]) => :perform(name, :scan(parse_prefix(prefix, nodes)))
+    (:clear, [name, prefix]) => :perform(name, :clear(parse_prefix(prefix, nodes)))
     (:commit, [name]) => :commit(name)
     (:abort, [name]) => :abort(name)
     else => fail Problem.wrong_form(verb)

@@ -24,13 +24,15 @@ test "a value is the rest of its line, and a name may have slashes" {
 test "a prefix is on one node or on all, and its start is literal and may be empty" {
   start = each("", "x", "sea/2", "*", "/")
   expect steps_of("scan t b/{start}") == [:perform("t", :scan(on("b", start)))]
+  expect steps_of("clear t b/{start}") == [:perform("t", :clear(on("b", start)))]
   expect steps_of("scan t */{start}")
     == [:perform("t", :scan(Prefix { place: "*", nodes: ["a", "b"], start }))]
 }
 
 test "a prefix needs a slash and a known node, and only a prefix may use *" {
   for prefix in ["a", "*", "/x"] {
-    expect complaint("scan t {prefix}") == "1: expected NODE/START or */START, but found {prefix}"
+    expect complaint("{each("scan", "clear")} t {prefix}")
+      == "1: expected NODE/START or */START, but found {prefix}"
   }
 
   expect complaint("scan t a*/") == "1: there's no node called a*"

@@ -6,10 +6,12 @@ import ./script { Operation }
 import ./timestamp { Timestamp }
 import ./transaction { Transaction }
 
-pub spec fn writes(operations: [Operation], key: Key) -> Bool {
+// Whether they write a key whose version was `found`. A clear only writes one that has a value.
+pub spec fn writes(operations: [Operation], key: Key, found: Version?) -> Bool {
   last = operations.last() else return false
-  writes(operations[..operations.size - 1], key)
-    or (last.scope().covers(key) and last is not :get(_) | :scan(_))
+  earlier = operations[..operations.size - 1]
+  if not (last.is_write() and last.scope().covers(key)) { return writes(earlier, key, found) }
+  writes(earlier, key, found) or last is not :clear(_) or value_of(found) is not none
 }
 
 // Whether they read the key from the catalog, and not just from their own writes.
@@ -17,14 +19,14 @@ pub spec fn reads(operations: [Operation], key: Key) -> Bool {
   last = operations.last() else return false
   earlier = operations[..operations.size - 1]
   if not (last.is_read() and last.scope().covers(key)) { return reads(earlier, key) }
-  reads(earlier, key) or last.scope() is :prefix(_) or not writes(earlier, key)
+  reads(earlier, key) or last.scope() is :prefix(_) or not writes(earlier, key, none)
 }
 
 pub spec fn bytes_of(value: Text?) -> [u8]? { (try value).bytes }
 
 // The value that they leave in a key whose version was `found`.
 pub spec fn value_after(operations: [Operation], key: Key, found: Version?) -> [u8]? {
-  claim writes(operations, key) or result == value_of(found)
+  claim writes(operations, key, found) or result == value_of(found)
 
   last = operations.last() else return value_of(found)
   before = value_after(operations[..operations.size - 1], key, found)
@@ -33,7 +35,7 @@ pub spec fn value_after(operations: [Operation], key: Key, found: Version?) -> [
     :get(_) | :scan(_) => before
     :put(_, text) => text.bytes
     :append(_, more) => if before is some(text) { text + [' '] + more.bytes } else { more.bytes }
-    :delete(_) => none
+    :delete(_) | :clear(_) => none
   }
 }
 
@@ -43,7 +45,8 @@ pub spec fn value_of(version: Version?) -> [u8]? { bytes_of((try version).value)
 pub spec fn has_run(transaction: Transaction, operations: [Operation], cluster: Cluster) -> Bool {
   every key: Key {
     transaction.has_read(key) == reads(operations, key)
-      and transaction.writes.has(key) == writes(operations, key)
+      and transaction.writes.has(key)
+        == writes(operations, key, transaction.version_read(key, cluster))
       and if transaction.writes.get(key) is some(value) {
         bytes_of(value) == value_after(operations, key, transaction.version_read(key, cluster))
       }
@@ -59,7 +62,7 @@ pub spec fn has_committed(
 ) -> Bool {
   every key: Key {
     versions = before.versions(key)
-    if writes(operations, key) {
+    if writes(operations, key, versions.last()) {
       after.versions(key).last() is some(added)
         and after.versions(key) == versions + [added]
         and added.at == at
@@ -76,8 +79,11 @@ pub proof fn reads_only_grow(operations: [Operation], count: Int, key: Key) {
 }
 
 proof fn unread_version_is_irrelevant(operations: [Operation], key: Key, found: Version?) {
-  claim if writes(operations, key) and not reads(operations, key) {
-    value_after(operations, key, found) == value_after(operations, key, none)
+  claim if not reads(operations, key) {
+    writes(operations, key, found) == writes(operations, key, none)
+      and if writes(operations, key, none) {
+        value_after(operations, key, found) == value_after(operations, key, none)
+      }
   }
 }
 
