@@ -160,14 +160,39 @@ pub fn Cluster.latest_on(self, node: Str) -> Timestamp {
 
 pub fn Cluster.history(self, key: Key) -> read History { @nodes[key.node].history(key) }
 
+// Whether these keys are all covered, and include every covered key that has a version.
+pub spec fn Cluster.is_listed_by(self, keys: [Key], prefix: Prefix) -> Bool {
+  (every key in keys { prefix.covers(key) }) and every key: Key {
+    if prefix.covers(key) { keys.has(key) or @versions(key).is_empty() }
+  }
+}
+
 // The covered keys that have a version, in `show`'s order.
 pub fn Cluster.keys_under(edit self, prefix: Prefix) -> List<Key> {
+  claim @has_only_aged(old self)
+  claim succeeds == every node in prefix.nodes { (old @nodes).has(node) }
+  claim if succeeds { @is_listed_by(result, prefix) }
+
   var keys = List<Key>()
   for node in prefix.nodes { keys += @keys_on(node, prefix.start) }
   keys
 }
 
 pub fn Cluster.keys_on(edit self, node: Str, start: Str) -> List<Key> {
+  claim @has_only_aged(old self)
+  claim succeeds == (old @nodes).has(node)
+  claim if succeeds {
+    every key in result { key.node == node and key.name.starts_with(start) }
+  }
+
+  claim if succeeds {
+    every key: Key {
+      if key.node == node and key.name.starts_with(start) {
+        result.has(key) or @versions(key).is_empty()
+      }
+    }
+  }
+
   @check_up(node)
   @nodes[node].keys_starting_with(start)
 }

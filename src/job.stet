@@ -106,6 +106,12 @@ pub fn Job.commit(edit self, edit cluster: Cluster, edit out: Transcript) {
     identical(self, old self) and not @transaction.can_commit(cluster)
   }
 
+  prove if not @operations.any(operation => operation.is_write()) {
+    serial.has_committed(@operations, @transaction.at, cluster, cluster)
+  } by {
+    serial.readers_write_nothing(@operations)
+  }
+
   // A job that only read has seen one moment of the catalog, and can end there. A clear that found
   // nothing can't, since there may be something to delete by now.
   while @operations.any(operation => operation.is_write()) {
@@ -127,8 +133,11 @@ pub fn Job.commit(edit self, edit cluster: Cluster, edit out: Transcript) {
     prove if recheck.change is none and (old self).is_sound(old cluster) {
       serial.has_committed(@operations, @transaction.at, old cluster, cluster)
     } by {
-      prove every key, value in before.writes {
-        bytes_of(value) == value_after(@operations, key, was.versions(key).last())
+      prove every key: Key {
+        before.writes.has(key) == serial.writes(@operations, key, was.versions(key).last())
+          and if before.writes.get(key) is some(value) {
+            bytes_of(value) == value_after(@operations, key, was.versions(key).last())
+          }
       } by {
         serial.writes_are_current(before, @operations, was, key)
       }
@@ -223,8 +232,23 @@ fn Job.attempt(edit self, operation: Operation, edit cluster: Cluster, edit out:
       @write(key, if before is some(text) { "{text} {more}" } else { more }, edit out)
     }
     :scan(prefix) => _ = @scan(prefix, edit cluster, edit out)
-    :clear(prefix) => for key in @scan(prefix, edit cluster, edit out) {
-      @write(key, none, edit out)
+    :clear(prefix) => {
+      listed = @scan(prefix, edit cluster, edit out)
+      @delete_all(listed, edit out)
+    }
+  }
+
+  prove every done: [Operation] {
+    if has_run(old @transaction, done, old cluster) {
+      has_run(@transaction, done + [operation], cluster)
+    }
+  } by {
+    prove every key: Key {
+      serial.has_run_on(key, @transaction, done + [operation], cluster)
+    } by {
+      prove serial.has_run_on(key, old @transaction, done, old cluster)
+      serial.unread_version_is_irrelevant(done, key, @transaction.version_read(key, cluster))
+      prove (done + [operation])[..done.size] == done
     }
   }
 }
@@ -232,6 +256,18 @@ fn Job.attempt(edit self, operation: Operation, edit cluster: Cluster, edit out:
 fn Job.write(edit self, key: Key, value: Text?, edit out: Transcript) {
   out.wrote(key, value)
   @transaction.write(key, value)
+}
+
+fn Job.delete_all(edit self, keys: [Key], edit out: Transcript) {
+  claim every key: Key {
+    if keys.has(key) {
+      @transaction.writes.get(key) is some(value) and value is none
+    } else {
+      @transaction.writes.get(key) == (old @transaction).writes.get(key)
+    }
+  }
+
+  for key in keys { @write(key, none, edit out) }
 }
 
 fn Job.get(edit self, key: Key, edit cluster: Cluster, edit out: Transcript) -> Text? {
@@ -292,8 +328,34 @@ fn Job.get(edit self, key: Key, edit cluster: Cluster, edit out: Transcript) -> 
   (try found.version).value
 }
 
+spec fn Job.has_value(self, key: Key, cluster: Cluster) -> Bool {
+  if @transaction.writes.get(key) is some(own) { return own is not none }
+  serial.value_of(cluster.version_at(key, @transaction.at)) is not none
+}
+
 // Returns the keys of the entries that it listed.
 fn Job.scan(edit self, prefix: Prefix, edit cluster: Cluster, edit out: Transcript) -> List<Key> {
+  claim cluster.has_only_aged(old cluster)
+  claim @transaction.continues(old @transaction, old cluster, cluster)
+  claim @transaction.has_only_advanced(old @transaction, old cluster)
+  claim if fails MustRestart(restart) {
+    @must_restart(restart.at, :prefix(prefix), cluster)
+  } else if fails {
+    identical(self, old self) and @is_blocked(:prefix(prefix), cluster)
+  }
+
+  claim every key: Key {
+    @transaction.has_read(key)
+      == ((old @transaction).has_read(key) or (prefix.covers(key) and succeeds))
+  }
+
+  // It lists just the covered keys that have a value.
+  claim if succeeds {
+    every key: Key {
+      result.has(key) == (prefix.covers(key) and @has_value(key, cluster))
+    }
+  }
+
   unvisited = prefix.nodes.filter(node => not @transaction.observed.has(node))
   found = @transaction.scan(prefix, edit cluster)
   for node in unvisited { out.first_visit(node, @transaction.observed[node]) }
@@ -306,7 +368,12 @@ fn Job.scan(edit self, prefix: Prefix, edit cluster: Cluster, edit out: Transcri
   }
 
   var listed = List<Key>()
-  for key in @transaction.keys_under(prefix, edit cluster) {
+  covered = @transaction.keys_under(prefix, edit cluster)
+  for done, key in covered {
+    invariant every other: Key {
+      listed.has(other) == (covered[..done].has(other) and @has_value(other, cluster))
+    }
+
     if @list(key, cluster, edit out) { listed.push(key) }
   }
 
@@ -317,6 +384,16 @@ fn Job.scan(edit self, prefix: Prefix, edit cluster: Cluster, edit out: Transcri
 // Says what `get` would of a key that has been scanned, except that it's nothing. Returns whether
 // it has a value.
 fn Job.list(self, key: Key, cluster: Cluster, edit out: Transcript) -> Bool {
+  claim result == @has_value(key, cluster)
+
+  // The transcript gets that value, and no other.
+  claim if @transaction.writes.has(key) or not result {
+    Transcript.got never called
+  } else {
+    last Transcript.got(_, key, shown) returned _
+      and shown == cluster.version_at(key, @transaction.at)
+  }
+
   if @transaction.writes.get(key) is some(value) {
     if value is not none { out.got_own_write(key, value) }
     return value is not none

@@ -25,7 +25,24 @@ pub fn Names.starting_with(edit self, start: Str) -> List<Text> {
   claim every name: Text { result.has(name) == (@has(name) and name.starts_with(start)) }
 
   for name in replace(edit @waiting, []) { _ = @ordered.put(name, ()) }
-  sorted.with_prefix(@ordered.iter(), start).map((name, _) => name)
+  found = sorted.with_prefix(@ordered.iter(), start).map((name, _) => name)
+  prove every name: Text { @has(name) == (old self).has(name) }
+  prove every name: Text {
+    found.has(name)
+      == any entry in sorted.entries_with_prefix(@ordered.entries(), start) { entry.key == name }
+  }
+
+  prove every name: Text {
+    @ordered.has(name) == any entry in @ordered.entries() { entry.key == name }
+  }
+
+  prove every name: Text {
+    found.has(name) == (@ordered.has(name) and name.starts_with(start))
+  } by {
+    prefix_keeps_just_matches(@ordered.entries(), start, name)
+  }
+
+  found
 }
 
 test "each search finds just the names so far with that start" (steps: List<(Text, Text)>) {
@@ -38,4 +55,9 @@ test "each search finds just the names so far with that start" (steps: List<(Tex
 
     expect names.starting_with(start) == all.filter(name => name.starts_with(start)).sorted()
   }
+}
+
+proof fn prefix_keeps_just_matches(entries: [sorted.Entry<Text, ()>], start: Str, name: Text) {
+  claim (any entry in sorted.entries_with_prefix(entries, start) { entry.key == name })
+    == (name.starts_with(start) and any entry in entries { entry.key == name })
 }

@@ -23,6 +23,9 @@ pub type Node {
   claim every _, history in @histories {
     every version in history.versions { version.at <= @last_commit }
   }
+  claim every key: Key {
+    (key.node == @name and @names.has(key.name)) == @histories.has(key)
+  }
   claim every method { @latest >= old @latest }
 
 pub data CommitsOutOfOrder {}
@@ -84,6 +87,13 @@ pub fn Node.history(self, key: Key) -> read History { @histories.get(key) else n
 
 // The keys that have a version, even if it's a deletion, in order.
 pub fn Node.keys_starting_with(edit self, start: Str) -> List<Key> {
+  claim every key: Key {
+    result.has(key) == (@histories.has(key) and key.name.starts_with(start))
+  }
+
+  claim every key in result { key.node == @name }
+  claim @latest == old @latest
+
   @names.starting_with(start).map(name => Key { node: @name, name })
 }
 
@@ -122,10 +132,14 @@ pub fn Node.apply(edit self, commit: Commit) {
       every version in history.versions { version.at <= commit.at }
     }
 
+    invariant every other: Key {
+      (other.node == @name and @names.has(other.name)) == @histories.has(other)
+    }
+
     if key.node == @name {
-      edit history = @histories.get_or_insert(key, History())
-      if history.versions.is_empty() { @names.add(key.name) }
-      history.add(Version { at: commit.at, value })
+      count = @histories.size
+      @histories.get_or_insert(key, History()).add(Version { at: commit.at, value })
+      if @histories.size > count { @names.add(key.name) }
     }
   }
 

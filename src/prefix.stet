@@ -16,6 +16,15 @@ pub spec fn Prefix.covers(self, key: Key) -> Bool {
   @nodes.has(key.node) and key.name.starts_with(@start)
 }
 
+// So a rule about the node of each covered key is a rule about all of the prefix's nodes.
+pub proof fn covers_a_key_on_each_node(prefix: Prefix) {
+  claim every node in prefix.nodes {
+    any key: Key { key.node == node and prefix.covers(key) }
+  }
+
+  prove every node in prefix.nodes { prefix.covers(Key { node, name: prefix.start }) }
+}
+
 // What one read covers.
 pub type Scope = key(Key) | prefix(Prefix)
 

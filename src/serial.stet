@@ -43,14 +43,21 @@ pub spec fn value_of(version: Version?) -> [u8]? { bytes_of((try version).value)
 
 // Whether a transaction's reads and writes are just those of these operations, at its timestamp.
 pub spec fn has_run(transaction: Transaction, operations: [Operation], cluster: Cluster) -> Bool {
-  every key: Key {
-    transaction.has_read(key) == reads(operations, key)
-      and transaction.writes.has(key)
-        == writes(operations, key, transaction.version_read(key, cluster))
-      and if transaction.writes.get(key) is some(value) {
-        bytes_of(value) == value_after(operations, key, transaction.version_read(key, cluster))
-      }
-  }
+  every key: Key { has_run_on(key, transaction, operations, cluster) }
+}
+
+pub spec fn has_run_on(
+  key: Key,
+  transaction: Transaction,
+  operations: [Operation],
+  cluster: Cluster,
+) -> Bool {
+  found = transaction.version_read(key, cluster)
+  transaction.has_read(key) == reads(operations, key)
+    and transaction.writes.has(key) == writes(operations, key, found)
+    and if transaction.writes.get(key) is some(value) {
+      bytes_of(value) == value_after(operations, key, found)
+    }
 }
 
 // Whether `after` is `before`, and then these operations' writes at `at`.
@@ -78,13 +85,22 @@ pub proof fn reads_only_grow(operations: [Operation], count: Int, key: Key) {
   claim if reads(operations[..count], key) { reads(operations, key) }
 }
 
-proof fn unread_version_is_irrelevant(operations: [Operation], key: Key, found: Version?) {
+pub proof fn unread_version_is_irrelevant(operations: [Operation], key: Key, found: Version?) {
   claim if not reads(operations, key) {
     writes(operations, key, found) == writes(operations, key, none)
       and if writes(operations, key, none) {
         value_after(operations, key, found) == value_after(operations, key, none)
       }
   }
+}
+
+pub proof fn readers_write_nothing(operations: [Operation]) {
+  require every operation in operations { not operation.is_write() }
+  claim every key: Key {
+    every found: Version? { not writes(operations, key, found) }
+  }
+
+  if not operations.is_empty() { readers_write_nothing(operations[..operations.size - 1]) }
 }
 
 // If nothing that it read has been written since, its writes are based on the latest versions.
@@ -101,6 +117,7 @@ pub proof fn writes_are_current(
     }
   }
 
+  claim transaction.writes.has(key) == writes(operations, key, cluster.versions(key).last())
   claim if transaction.writes.get(key) is some(value) {
     bytes_of(value) == value_after(operations, key, cluster.versions(key).last())
   }

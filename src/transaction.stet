@@ -7,7 +7,7 @@
 import ./cluster { Cluster, NodeDown }
 import ./history { Version, is_newest }
 import ./names { Names }
-import ./prefix { Prefix, Scope }
+import ./prefix { Prefix, Scope, covers_a_key_on_each_node }
 import ./record { Commit, Key }
 import ./timestamp { Timestamp, end_of }
 
@@ -23,6 +23,19 @@ pub type Transaction {
 
   // The cluster just before it began, unless the skew was over the limit.
   promised: ProofOnly<Cluster?>,
+}
+  claim every key: Key {
+    if any_covers(@reads, key) { @nodes_read.has(key.node) }
+  }
+  claim every node in @nodes_read {
+    any key: Key { key.node == node and any_covers(@reads, key) }
+  }
+  claim every key: Key {
+    (@written.get(key.node) is some(names) and names.has(key.name)) == @writes.has(key)
+  }
+
+spec fn any_covers(scopes: Set<Scope>, key: Key) -> Bool {
+  any scope in scopes { scope.covers(key) }
 }
 
 // The timestamps in (after, through].
@@ -51,10 +64,12 @@ pub fn Read.needs_restart(self) -> Bool { @recheck is some(recheck) and recheck.
 // A version of this key was inside the window on its node.
 pub data Doubt { key: Key, window: Window, recheck: Recheck }
 
-// Whether it has read the key itself, or scanned a prefix that covers it.
-pub spec fn Transaction.has_read(self, key: Key) -> Bool {
-  any scope in @reads { scope.covers(key) }
+pub fn needs_restart(doubt: Doubt?) -> Bool {
+  doubt is some(found) and found.recheck.change is not none
 }
+
+// Whether it has read the key itself, or scanned a prefix that covers it.
+pub spec fn Transaction.has_read(self, key: Key) -> Bool { any_covers(@reads, key) }
 
 // Whether a version on this node may have been committed before the transaction began.
 pub spec fn Transaction.must_see(self, node: Text, at: Timestamp) -> Bool {
@@ -250,6 +265,44 @@ pub fn Transaction.read(edit self, key: Key, edit cluster: Cluster) -> Read {
 // Reads all that the prefix covers, including keys that don't exist yet. If the doubt's recheck
 // found a change, it has only visited the nodes, and has to restart.
 pub fn Transaction.scan(edit self, prefix: Prefix, edit cluster: Cluster) -> Doubt? {
+  claim cluster.has_only_aged(old cluster)
+  claim if fails { identical(self, old self) }
+  claim @continues(old self, old cluster, cluster)
+  claim if (old self).can_read(:prefix(prefix), old cluster) { succeeds }
+
+  // Rule 1, second half: its timestamp covers all that it must see under the prefix.
+  claim if succeeds and not needs_restart(result) {
+    every key: Key {
+      every version in (old cluster).versions(key) {
+        if prefix.covers(key) and (old self).must_see(key.node, version.at) { version.at <= @at }
+      }
+    }
+  }
+
+  // Rules 2 and 6.
+  claim @has_only_advanced(old self, old cluster)
+  claim every key: Key {
+    @has_read(key)
+      == ((old self).has_read(key)
+        or (prefix.covers(key) and succeeds and not needs_restart(result)))
+  }
+
+  claim if succeeds {
+    every node in prefix.nodes { cluster.nodes.has(node) and @observed.has(node) }
+  }
+
+  // It isn't sent back without a reason.
+  claim if succeeds and needs_restart(result) {
+    result is some(doubt)
+      and prefix.covers(doubt.key)
+      and @can_recheck(cluster)
+      and @at == old @at
+      and doubt.recheck.to > @at
+      and @must_see(doubt.key.node, doubt.recheck.to)
+      and not (old self).reads_hold_until(doubt.recheck.to, old cluster)
+  }
+
+  proof covers_a_key_on_each_node(prefix)
   covered = cluster.keys_under(prefix)
   var doubt: Doubt? = none
   if @newest_in_doubt(covered, cluster) is some(newest) {
@@ -259,11 +312,8 @@ pub fn Transaction.scan(edit self, prefix: Prefix, edit cluster: Cluster) -> Dou
   }
 
   // This comes after the recheck, since a scan that's refused isn't a visit.
-  for node in prefix.nodes {
-    if not @observed.has(node) { @observed[node] = cluster.latest_on(node) }
-  }
-
-  if doubt is some(found) and found.recheck.change is not none { return doubt }
+  @visit(prefix.nodes, cluster)
+  if needs_restart(doubt) { return doubt }
 
   for node in prefix.nodes { cluster.witness(node, @at) }
   @reads.add(:prefix(prefix))
@@ -271,9 +321,38 @@ pub fn Transaction.scan(edit self, prefix: Prefix, edit cluster: Cluster) -> Dou
   doubt
 }
 
+fn Transaction.visit(edit self, nodes: [Text], cluster: Cluster) {
+  proved require every node in nodes { cluster.nodes.has(node) }
+  claim every node: Text {
+    @observed.get(node)
+      == if nodes.has(node) and not (old @observed).has(node) {
+        some(cluster.nodes[node].latest)
+      } else {
+        (old @observed).get(node)
+      }
+  }
+
+  for node in nodes {
+    if not @observed.has(node) { @observed[node] = cluster.nodes[node].latest }
+  }
+}
+
 // The newest version of these keys that's inside its own node's window. A tie goes to the first
 // key.
 fn Transaction.newest_in_doubt(self, keys: [Key], cluster: Cluster) -> Change? {
+  claim if result is some(newest) {
+    keys.has(newest.key)
+      and newest.at > @at
+      and @must_see(newest.key.node, newest.at)
+      and any version in cluster.versions(newest.key) { version.at == newest.at }
+  }
+
+  claim every key in keys {
+    every version in cluster.versions(key) {
+      if @must_see(key.node, version.at) { version.at <= (result?.at else @at) }
+    }
+  }
+
   var newest: Change? = none
   for key in keys {
     version = cluster.history(key).version_at(@window_on(key.node).through) else continue
@@ -285,15 +364,38 @@ fn Transaction.newest_in_doubt(self, keys: [Key], cluster: Cluster) -> Change? {
 
 // The covered keys that have a version or that it has written, in `show`'s order.
 pub fn Transaction.keys_under(edit self, prefix: Prefix, edit cluster: Cluster) -> List<Key> {
+  claim cluster.has_only_aged(old cluster)
+  claim succeeds == every node in prefix.nodes { (old cluster).nodes.has(node) }
+  claim if succeeds {
+    cluster.is_listed_by(result, prefix) and every key, _ in @writes {
+      if prefix.covers(key) { result.has(key) }
+    }
+  }
+
   var keys = List<Key>()
-  for node in prefix.nodes {
+  for done, node in prefix.nodes {
+    invariant cluster.has_only_aged(old cluster)
+    invariant every earlier in prefix.nodes[..done] { cluster.nodes.has(earlier) }
+    invariant every key in keys { prefix.covers(key) }
+    invariant every key: Key {
+      if prefix.nodes[..done].has(key.node) and key.name.starts_with(prefix.start) {
+        keys.has(key) or ((old cluster).versions(key).is_empty() and not @writes.has(key))
+      }
+    }
+
     var here = cluster.keys_on(node, prefix.start)
     if edit @written.get(node) is some(names) {
       here += names.starting_with(prefix.start).map(name => Key { node, name })
     }
 
+    prove every key, _ in @writes {
+      if key.node == node and key.name.starts_with(prefix.start) { here.has(key) }
+    }
+
+    spec found = here
     here.sort()
     here.dedup()
+    prove every key: Key { here.has(key) == found.has(key) }
     keys += here
   }
 
@@ -302,6 +404,10 @@ pub fn Transaction.keys_under(edit self, prefix: Prefix, edit cluster: Cluster) 
 
 // A write with no value deletes the key.
 pub fn Transaction.write(edit self, key: Key, take value: Text?) {
+  claim every other: Key {
+    @writes.get(other) == if other == key { some(old value) } else { (old @writes).get(other) }
+  }
+
   if @writes.put(key, value) is none { @written.get_or_insert(key.node, Names()).add(key.name) }
 }
 
@@ -387,6 +493,10 @@ fn Transaction.highest_involved(self, cluster: Cluster) -> Timestamp {
 
   var highest = @at
   for node in @nodes_read { highest = max(highest, cluster.latest_on(node)) }
+  prove every name in @nodes_read {
+    cluster.nodes.get(name) is some(node) and node.latest <= highest
+  }
+
   for key, _ in @writes { highest = max(highest, cluster.latest_on(key.node)) }
   highest
 }
@@ -410,18 +520,26 @@ fn Transaction.advance(edit self, to: Timestamp, edit cluster: Cluster) -> Reche
   if recheck.change is not none { return recheck }
 
   for node in @nodes_read { cluster.witness(node, to) }
+  prove every node in @nodes_read { cluster.nodes[node].latest >= to }
 
   @at = to
   recheck
 }
 
 fn Transaction.first_change(self, to: Timestamp, edit cluster: Cluster) -> Change? {
+  claim cluster.has_only_aged(old cluster)
   claim succeeds == @can_recheck(old cluster)
   claim if succeeds { (result is none) == @reads_hold_until(to, old cluster) }
 
   // A restart would read them all again, so they all have to be up even if the first has changed.
   for node in @nodes_read { cluster.check_up(node) }
   for scope in @reads {
+    prove if scope is :prefix(prefix) {
+      every node in prefix.nodes { @nodes_read.has(node) }
+    } by {
+      if scope is :prefix(scanned) { covers_a_key_on_each_node(scanned) }
+    }
+
     match scope {
       :key(key) => if cluster.history(key).next_change(@at) is some(at) and at <= to {
         return Change { key, at }
@@ -438,8 +556,33 @@ fn Transaction.first_change(self, to: Timestamp, edit cluster: Cluster) -> Chang
 
 // The earliest change to a covered key since its timestamp. A tie goes to the first key.
 fn Transaction.next_change_under(self, prefix: Prefix, edit cluster: Cluster) -> Change? {
+  claim cluster.has_only_aged(old cluster)
+  claim succeeds == every node in prefix.nodes { (old cluster).nodes.has(node) }
+  claim if succeeds and result is some(change) {
+    prefix.covers(change.key)
+      and change.at > @at
+      and any version in cluster.versions(change.key) { version.at == change.at }
+  }
+
+  claim if succeeds {
+    every key: Key {
+      every version in cluster.versions(key) {
+        if prefix.covers(key) and version.at > @at {
+          result is some(change) and change.at <= version.at
+        }
+      }
+    }
+  }
+
   var earliest: Change? = none
-  for key in cluster.keys_under(prefix) {
+  covered = cluster.keys_under(prefix)
+  for done, key in covered {
+    invariant every earlier in covered[..done] {
+      every version in cluster.versions(earlier) {
+        if version.at > @at { earliest is some(change) and change.at <= version.at }
+      }
+    }
+
     at = cluster.history(key).next_change(@at) else continue
     if earliest is some(found) and found.at <= at { continue }
     earliest = Change { key, at, prefix }
