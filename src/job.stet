@@ -17,7 +17,7 @@ pub spec fn Job.is_sound(self, cluster: Cluster) -> Bool {
   @transaction.is_sound(cluster) and has_run(@transaction, @operations, cluster)
 }
 
-// Rule 4: its reads still stand, whatever other jobs commit and whichever nodes are killed.
+// Rules 4 and 6: its reads still stand, whatever other jobs commit and whichever nodes are killed.
 pub proof fn stays_sound(job: Job, before: Cluster, after: Cluster) {
   about job.is_sound(before), after.builds_on(before)
 
@@ -102,6 +102,15 @@ pub fn Job.commit(edit self, edit cluster: Cluster, edit out: Transcript) {
     serial.has_committed(old @operations, @transaction.at, old cluster, cluster)
   }
 
+  // Rule 7.
+  claim if succeeds and (old self).is_sound(old cluster) {
+    every key: Key {
+      if serial.is_cleared(old @operations, key) {
+        serial.value_of(cluster.versions(key).last()) is none
+      }
+    }
+  }
+
   claim if fails and (old self).is_sound(old cluster) {
     identical(self, old self) and not @transaction.can_commit(cluster)
   }
@@ -146,6 +155,14 @@ pub fn Job.commit(edit self, edit cluster: Cluster, edit out: Transcript) {
     out.rechecked(@name, recheck)
     if recheck.change is none { break }
     @restart(recheck.to, edit cluster, edit out)
+  }
+
+  prove every key: Key {
+    if serial.is_cleared(@operations, key) {
+      value_after(@operations, key, (old cluster).versions(key).last()) is none
+    }
+  } by {
+    serial.clearing_leaves_nothing(@operations, key, (old cluster).versions(key).last())
   }
 
   out.say("{@name} commits at {@transaction.at}")
@@ -353,6 +370,18 @@ fn Job.scan(edit self, prefix: Prefix, edit cluster: Cluster, edit out: Transcri
   claim if succeeds {
     every key: Key {
       result.has(key) == (prefix.covers(key) and @has_value(key, cluster))
+    }
+  }
+
+  // Rule 1, where it leaves the engine: it lists the catalog as of a time that covers all that's
+  // owed.
+  claim if succeeds and (old @transaction).is_sound(old cluster) {
+    every key: Key {
+      every owed in @transaction.owed(key) {
+        if prefix.covers(key) {
+          cluster.version_at(key, @transaction.at) is some(version) and version.at >= owed.at
+        }
+      }
     }
   }
 

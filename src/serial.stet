@@ -10,7 +10,10 @@ import ./transaction { Transaction }
 pub spec fn writes(operations: [Operation], key: Key, found: Version?) -> Bool {
   last = operations.last() else return false
   earlier = operations[..operations.size - 1]
-  if not (last.is_write() and last.scope().covers(key)) { return writes(earlier, key, found) }
+  if last is :get(_) | :scan(_) or not last.scope().covers(key) {
+    return writes(earlier, key, found)
+  }
+
   writes(earlier, key, found) or last is not :clear(_) or value_of(found) is not none
 }
 
@@ -18,7 +21,7 @@ pub spec fn writes(operations: [Operation], key: Key, found: Version?) -> Bool {
 pub spec fn reads(operations: [Operation], key: Key) -> Bool {
   last = operations.last() else return false
   earlier = operations[..operations.size - 1]
-  if not (last.is_read() and last.scope().covers(key)) { return reads(earlier, key) }
+  if last is :put(_, _) | :delete(_) or not last.scope().covers(key) { return reads(earlier, key) }
   reads(earlier, key) or last.scope() is :prefix(_) or not writes(earlier, key, none)
 }
 
@@ -77,6 +80,24 @@ pub spec fn has_committed(
     } else {
       after.versions(key) == versions
     }
+  }
+}
+
+// Whether a clear covers the key, and no later operation gives it a value.
+pub spec fn is_cleared(operations: [Operation], key: Key) -> Bool {
+  any i, operation in operations {
+    operation is :clear(prefix) and prefix.covers(key) and every j in i + 1..operations.size {
+      not (operations[j] is :put(written, _) | :append(written, _) and written == key)
+    }
+  }
+}
+
+pub proof fn clearing_leaves_nothing(operations: [Operation], key: Key, found: Version?) {
+  require is_cleared(operations, key)
+  claim value_after(operations, key, found) is none
+
+  if not (operations.last() is some(:clear(prefix)) and prefix.covers(key)) {
+    clearing_leaves_nothing(operations[..operations.size - 1], key, found)
   }
 }
 

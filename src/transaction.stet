@@ -160,7 +160,7 @@ pub spec fn Transaction.is_sound(self, cluster: Cluster) -> Bool {
     }
   }
 
-  // Rule 4: no node can commit beneath one of its reads.
+  // Rules 4 and 6: no node can commit beneath one of its reads.
   sees_owed and every key: Key {
     if @has_read(key) { cluster.has_reached(key.node, @at) }
   }
