@@ -264,8 +264,16 @@ fn Job.attempt(edit self, operation: Operation, edit cluster: Cluster, edit out:
       serial.has_run_on(key, @transaction, done + [operation], cluster)
     } by {
       prove serial.has_run_on(key, old @transaction, done, old cluster)
-      serial.unread_version_is_irrelevant(done, key, @transaction.version_read(key, cluster))
+      spec found = @transaction.version_read(key, cluster)
+      serial.unread_version_is_irrelevant(done, key, found)
+      prove (old @transaction).writes.has(key) == serial.writes(done, key, found)
+      prove if (old @transaction).writes.get(key) is some(value) {
+        bytes_of(value) == value_after(done, key, found)
+      }
+
       prove (done + [operation])[..done.size] == done
+      prove @transaction.has_read(key) == serial.reads(done + [operation], key)
+      prove @transaction.writes.has(key) == serial.writes(done + [operation], key, found)
     }
   }
 }

@@ -26,15 +26,6 @@ pub fn Names.starting_with(edit self, start: Str) -> List<Text> {
 
   for name in replace(edit @waiting, []) { _ = @ordered.put(name, ()) }
   found = sorted.with_prefix(@ordered.iter(), start).map((name, _) => name)
-  prove every name: Text { @has(name) == (old self).has(name) }
-  prove every name: Text {
-    found.has(name)
-      == any entry in sorted.entries_with_prefix(@ordered.entries(), start) { entry.key == name }
-  }
-
-  prove every name: Text {
-    @ordered.has(name) == any entry in @ordered.entries() { entry.key == name }
-  }
 
   prove every name: Text {
     found.has(name) == (@ordered.has(name) and name.starts_with(start))

@@ -141,7 +141,18 @@ fn Runner.kill(edit self, node: Str, edit out: Transcript) {
 
   @cluster.kill(node)
   out.say("{node} is down")
-  for name in @jobs.keys().sorted() {
+  names = @jobs.keys().sorted()
+  for done, name in names {
+    // Without this, the proof takes a long search and is easily lost.
+    invariant every other: Text {
+      if (old @jobs).get(other) is some(job)
+          and not (job.transaction.gateway == node and names[..done].has(other)) {
+        @jobs.get(other) is some(kept) and identical(kept, job)
+      } else {
+        not @jobs.has(other)
+      }
+    }
+
     if @jobs[name].transaction.gateway == node {
       _ = @jobs.swap_remove(name)
       out.say("{name} began there, and is aborted")

@@ -520,7 +520,6 @@ fn Transaction.advance(edit self, to: Timestamp, edit cluster: Cluster) -> Reche
   if recheck.change is not none { return recheck }
 
   for node in @nodes_read { cluster.witness(node, to) }
-  prove every node in @nodes_read { cluster.nodes[node].latest >= to }
 
   @at = to
   recheck
