@@ -53,8 +53,6 @@ Prefixes:
   `show`'s order.
 - A transaction's own writes narrow neither that nor the doubt. Changes to keys that it neither read
   nor covered never restart it.
-- The time for a scan or its recheck follows the keys covered, deleted ones included, and not the
-  size of the store.
 
 Files:
 - A commit that a crash or a disk failure cut off before its acknowledgment may or may not have

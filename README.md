@@ -18,11 +18,17 @@ In that script, a job begins at 1001.0, after an entry was committed at 1008.1 b
       east/climate = "ready" (version 1008.1)
       window: west none, east none, north (1008.1, 1011.*]
 
-examples/ also has a restart, and a stale read with skew over the limit. `show` lists every version.
+examples/ also has a restart, a stale read with skew over the limit, and a dataset that's cleared by
+its prefix. `show` lists every version.
+
+**A reader can see one commit and miss an earlier one, if both finished after it began.** That holds
+for `get` and `scan`, even with skew within the limit, as in examples/out-of-order.txt. To be sure of
+seeing a commit, begin after it's acknowledged.
 
 ## Scripts
 `run` reads a file, or else standard input. Each line is a step, or a comment that starts with `#`.
-A key is `NODE/NAME`, and a value is the rest of its line.
+A key is `NODE/NAME`, and a value is the rest of its line. A prefix is `NODE/START`, or `*/START` for
+every node. It covers each key there whose name begins with START, which is literal and may be empty.
 
 | Step | What it does |
 |-|-|
@@ -32,6 +38,8 @@ A key is `NODE/NAME`, and a value is the rest of its line.
 | `get T KEY` | Reads |
 | `put T KEY VALUE`, `delete T KEY` | Writes, unseen by others until T commits |
 | `append T KEY VALUE` | Reads, and writes the old value, a space and VALUE, or just VALUE if there was none |
+| `scan T PREFIX` | Lists and counts the entries under the prefix, with T's own writes, in `show`'s order |
+| `clear T PREFIX` | Scans, and deletes each entry that it listed |
 | `commit T`, `abort T` | Ends T |
 | `kill NODE` | Drops the node's memory, and the transactions that began there |
 | `start NODE` | Brings it back from its files |
@@ -47,6 +55,8 @@ A timestamp is `WALL.COUNT`: milliseconds, and a count within them. `1011.*` is 
 - A read that finds a version in the window rechecks the earlier reads. If none has changed by that
   version's timestamp, the transaction **advances** to it.
 - Otherwise it **restarts**, with its window on that node closed, and repeats its steps so far.
+- A **scan** is one read of all that its prefix covers, even keys that don't exist yet. It advances,
+  or restarts, for the newest covered version that's in a window.
 - A **commit** advances, or restarts, to a timestamp above any on the nodes that it touches.
 - Each node saves a **ceiling** on its timestamps before it shows them, and resumes above it.
 
@@ -57,9 +67,14 @@ Proved for every step of a run, with any number of open transactions. These proo
 in memory, and assume that `start` gives a node back its versions, and no lower a timestamp:
 - If skew is within the limit when a transaction begins, none of its reads gets a version older than
   one that was committed by then, even after a restart, or on a node that was down at the time.
+  That goes for every key that a scan covers.
+- A scan finds just the covered keys that have a value, counting the transaction's own writes. Unless
+  the transaction restarts, no entry appears, vanishes or changes there, except by those writes.
+- When a `clear` commits, nothing is left under its prefix except what was written after it in the
+  same transaction.
 - Unless the transcript reports a restart, a transaction's timestamp moves only if all its earlier
   reads are unchanged. A recheck asks for a restart only if one has changed, and a read that
-  restarts closes the window on its node.
+  restarts closes a window on one of its nodes.
 - No node's timestamps go back, and a transaction begins above all that its node has used. No
   version is lost, and none is added beneath a read.
 - A commit writes exactly what its steps would if they ran alone, after every earlier commit.
@@ -87,10 +102,16 @@ Only tested:
   transaction and ends without a panic. Random scripts keep four transactions open at a time. A plain
   model predicts every line of them, in memory and on simulated files over several runs, and a
   separate audit judges the reads and explanations of those in memory by the rules.
-- Parsing scripts, which clocks a step moves, what `show` lists, and the exit codes.
+- The order of a scan's lines, and which version in doubt or which change the transcript names.
+- Parsing scripts, which nodes a prefix stands for, which clocks a step moves, what `show` lists,
+  and the exit codes.
 
 ## Size
 Every version is kept, in memory as well as on disk, and each node that a commit writes logs all of
-that commit. Committing a million entries and reading them back took 7 s and 1.2 GB. Each advance
+that commit. Committing a million entries and reading them back took 7 s and 1.3 GB. Each advance
 rechecks every earlier read, so a transaction that advanced on each of 10,000 reads took 2 s, and on
 each of 40,000, 30 s. A `start` reads its node's whole log again.
+
+A scan or its recheck takes time for the keys that it covers, deleted ones included. Among 200,000
+entries, 10,000 transactions that each scanned ten took 0.5 s in all. A node sorts its new names when
+a scan first needs them, so the first scan after it starts takes about 1 s for each million.
