@@ -1,7 +1,13 @@
 # Notes
 
 ## Open questions
-None.
+- Is it right that a lower `limit` stops short of hiding a commit? The ticket ends an open
+  transaction's window at its first timestamp plus the new limit, and that can break rule 1. Under a
+  limit of 10, east is 8 ahead and commits at 1008.1, and then j begins at 1000.0 on west. The clocks
+  come to agree, and `limit 2` follows. Skew was never over the limit, yet a window that ended at
+  1002.* would miss the commit. So rule 1 wins, and j's window on east ends at 1008.1.
+- Should that hold even if the new limit is OVER? It does today, since README.md promises rule 1 to
+  any transaction that began with skew within the limit, whatever follows.
 
 ## Rules that must always hold
 1. While skew stays within the limit, my transaction sees every commit that was acknowledged before
@@ -14,6 +20,9 @@ None.
 6. Unless my transaction restarts, no entry appears, vanishes or changes under a prefix that I've
    scanned, except by my own writes.
 7. When my `clear` commits, nothing is left under its prefix except what I wrote after it.
+8. A `limit` step itself never advances, restarts or aborts my transaction.
+9. A `limit` step changes nothing in the store's files, so my next run starts with the store's own
+   limit.
 
 ## Other rules that a user would notice
 Clocks and nodes:
@@ -23,10 +32,18 @@ Clocks and nodes:
 - Clocks aren't saved. Each run starts with every node up, and every clock at the latest time that
   any node has used, or at 1000 if that's later. A down node's clock still ticks, and counts as skew.
 - A clock's reading and the skew limit are from 0 to 10^18, so that their sum fits in 64 bits.
-- A node's name has only a-z, 0-9, `-` and `_`. A store's nodes and limit never change.
+- A node's name has only a-z, 0-9, `-` and `_`. A store's nodes never change.
+- `limit` needs no node up, and lasts until the next one or the end of the run. The clocks' line and
+  the warning at `begin` go by it at once. One that's below the present skew is reported as OVER.
 - After a kill, a node's count may jump by up to 1000. Its wall time doesn't jump.
 
 Transactions:
+- After a `limit`, higher or lower, an open transaction's window ends at its first timestamp plus the
+  new limit, still cut short by its first visits. The step prints each one's window, in order of name.
+- But if a transaction began with skew within the limit, its window on a node never ends before the
+  last commit that the node had then, even if the node was down. One that was warned at `begin` gets
+  no such exception. A version that's "past the skew limit" always names the first timestamp plus the
+  present limit.
 - The engine repeats a restarted transaction at once, from the steps that the script has given it so
   far. A `put` is repeated as it was written, even if a `get` before it now finds another value.
   `scan` and `clear` look afresh, so `clear` deletes just what it finds then.
