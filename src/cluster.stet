@@ -199,6 +199,8 @@ pub fn Cluster.keys_on(edit self, node: Str, start: Str) -> List<Key> {
 
 pub fn Cluster.move_clocks(edit self, nodes: [Text], by: Int) { @clocks = @clocks.moved(nodes, by) }
 
+pub fn Cluster.set_limit(edit self, max_skew: Millis) { @max_skew = max_skew }
+
 pub fn Cluster.issue(edit self, node: Str) -> Timestamp {
   claim @has_only_aged(old self)
   claim result > old @nodes[node].latest and result == @nodes[node].latest

@@ -168,6 +168,46 @@ test "skew that's exactly the limit is within it" with scenarios {
   })
 }
 
+test "a limit needs no node up, and later steps go by it" with scenarios {
+  with_store(() => {
+    result = run_steps("kill a; kill b; kill c; limit 3; drift b 4; start a; begin t at a")
+    expect result.exit_code == 0
+      and result.stdout.lines()[6..] == [
+        "> limit 3",
+        "  clocks: a 1000, b 1000, c 1000; skew 0, within the limit of 3",
+        "> drift b 4",
+        "  clocks: a 1000, b 1004, c 1000; skew 4, OVER the limit of 3",
+        "> start a",
+        "  a is up, and its timestamps resume above 0.0",
+        "> begin t at a",
+        "  t begins at 1000.0",
+        "  warning: skew is over the limit, so t may miss earlier commits",
+        "  window: a none, b (1000.0, 1003.*], c (1000.0, 1003.*]",
+        "t was left open, and is aborted",
+      ]
+  })
+}
+
+fn store_files() -> List<List<u8>> {
+  logs = ["a", "b", "c"].flat_map(node => log_files(node))
+  (logs + ["db/layout.json", "db/counts.json"]).map(
+    file => read_file_bytes(file) else panic("there's no {file}")
+  )
+}
+
+test "a limit changes no file, and the next run has the store's own" with scenarios {
+  with_store(() => {
+    expect run_steps("begin w at a; put w b/x one; commit w").exit_code == 0
+
+    // Just opening the store trims the spare zeros that a commit left at a log's end.
+    expect run_steps("") == CommandResult {}
+    before = store_files()
+    expect run_steps("limit {each(0, 500)}").exit_code == 0
+    expect store_files() == before
+    expect run_steps("tick 0").stdout.ends_with("within the limit of 10\n")
+  })
+}
+
 test "a step that can't be done is refused, and the script goes on" with scenarios {
   with_store(() => {
     var model = Model(["a", "b", "c"], 10)

@@ -5,6 +5,7 @@ import ./job { Job }
 import ./node { Node }
 import ./record { Key }
 import ./script { Line, Step }
+import ./timestamp { Millis }
 import ./transcript { Transcript }
 
 pub type Runner { cluster: Cluster, jobs: Map<Text, Job> = Map() }
@@ -96,6 +97,7 @@ fn Runner.carry_out(edit self, step: Step, take loaded: Node?, edit out: Transcr
   match step {
     :tick(by) => @move_clocks(@cluster.clocks.readings.keys(), by, edit out)
     :drift(node, by) => @move_clocks([node], by, edit out)
+    :limit(max_skew) => @set_limit(max_skew, edit out)
     :kill(node) => @kill(node, edit out)
     :start(name) => {
       node = take loaded else fail Refusal { reason: "{name} is already up" }
@@ -126,6 +128,11 @@ fn not_open(name: Str) -> Refusal { Refusal { reason: "{name} isn't open" } }
 
 fn Runner.move_clocks(edit self, nodes: [Text], by: Int, edit out: Transcript) {
   @cluster.move_clocks(nodes, by)
+  out.clocks(@cluster)
+}
+
+fn Runner.set_limit(edit self, max_skew: Millis, edit out: Transcript) {
+  @cluster.set_limit(max_skew)
   out.clocks(@cluster)
 }
 

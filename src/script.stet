@@ -1,6 +1,7 @@
 // Parses a script, which has one step on each line.
 import ./prefix { Prefix, Scope }
 import ./record { Key }
+import ./timestamp { Millis }
 
 pub type Operation =
   | get(Key)
@@ -24,6 +25,7 @@ pub fn Operation.is_write(self) -> Bool { self is not :get(_) | :scan(_) }
 pub type Step =
   | tick(Int)
   | drift(node: Text, by: Int)
+  | limit(Millis)
   | kill(node: Text)
   | start(node: Text)
   | begin(transaction: Text, gateway: Text)
@@ -42,10 +44,12 @@ pub type Problem =
   | bad_prefix(Text)
   | bad_number(Text)
   | negative_tick
+  | bad_limit(Text)
 
 pub table Verb | operands: Str {
   tick         | "MILLISECONDS"
   drift        | "NODE MILLISECONDS"
+  limit        | "MILLISECONDS"
   kill         | "NODE"
   start        | "NODE"
   begin        | "TRANSACTION at NODE"
@@ -68,6 +72,7 @@ pub fn Problem.message(self) -> Text {
     :bad_prefix(word) => "expected NODE/START or */START, but found {word}"
     :bad_number(word) => "{word} isn't a whole number that fits in 64 bits"
     :negative_tick => "time can't pass backward; use drift to set a clock back"
+    :bad_limit(word) => "expected a limit from 0 to 10^18, but found {word}"
   }
 }
 
@@ -93,6 +98,7 @@ fn parse_step(line: Str, nodes: [Text]) -> Step {
       :tick(by)
     }
     (:drift, [node, by]) => :drift(parse_node(node, nodes), parse_number(by))
+    (:limit, [word]) => :limit(parse_limit(word))
     (:kill, [node]) => :kill(parse_node(node, nodes))
     (:start, [node]) => :start(parse_node(node, nodes))
     (:begin, [name, "at", node]) => :begin(name, parse_node(node, nodes))
@@ -118,6 +124,11 @@ fn after_words(line: Str, words: [Str]) -> Text {
 }
 
 fn parse_number(word: Str) -> Int { word.to_int() else fail Problem.bad_number(word) }
+
+fn parse_limit(word: Str) -> Millis {
+  number = word.to_int() else fail Problem.bad_limit(word)
+  Millis.of(number) else fail Problem.bad_limit(word)
+}
 
 fn parse_node(word: Str, nodes: [Text]) -> Text {
   if not nodes.has(word) { fail Problem.unknown_node(word) }

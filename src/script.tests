@@ -16,6 +16,16 @@ test "each kind of step" {
     == [:perform("t", :get(a_x)), :perform("t", :append(b_x, "v")), :perform("t", :delete(b_x))]
 }
 
+test "a limit is a whole number from 0 to 10^18" {
+  expect steps_of("limit 0\nlimit 1000000000000000000")
+    == [:limit(0), :limit(1_000_000_000_000_000_000)]
+  for word in ["-1", "1000000000000000001", "9223372036854775808", "1.5", "1e3", "5ms", "a"] {
+    expect complaint("limit {word}") == "1: expected a limit from 0 to 10^18, but found {word}"
+  }
+
+  expect complaint(each("limit", "limit 1 2")) == "1: expected limit MILLISECONDS"
+}
+
 test "a value is the rest of its line, and a name may have slashes" {
   expect steps_of("put\tt  a/météo/2026   run  #7 ")
     == [:perform("t", :put(Key { node: "a", name: "météo/2026" }, "run  #7"))]
