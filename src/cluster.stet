@@ -17,6 +17,7 @@ pub type Cluster {
   pub readonly clocks: Clocks,
   pub readonly nodes: Map<Text, Node>,
   unsaved_commits: List<Save> = [],
+  last_commits_when_killed: Map<Text, Timestamp> = Map(),
 
   // Each node as it was when it was last killed, so that claims can cover the nodes that are down.
   killed: ProofOnly<SpecMap<Text, Node>> = proof_only(SpecMap<Text, Node>()),
@@ -158,6 +159,13 @@ pub fn Cluster.latest_on(self, node: Str) -> Timestamp {
   @nodes[node].latest
 }
 
+// The timestamp of each node's last commit, even if the node is down.
+pub fn Cluster.last_commits(self) -> Map<Text, Timestamp> {
+  var last_commits = copy @last_commits_when_killed
+  for name, node in @nodes { last_commits[name] = node.last_commit }
+  last_commits
+}
+
 pub fn Cluster.history(self, key: Key) -> read History { @nodes[key.node].history(key) }
 
 // Whether these keys are all covered, and include every covered key that has a version.
@@ -270,7 +278,7 @@ pub spec fn Cluster.versions_with(
   @versions(key) + [Version { at, value }]
 }
 
-// Drops all that the node has in memory.
+// Drops all that the node has in memory. The cluster remembers only when it last committed.
 pub fn Cluster.kill(edit self, node: Str) {
   claim succeeds == (old @nodes).has(node)
   claim every name: Text {
@@ -281,6 +289,7 @@ pub fn Cluster.kill(edit self, node: Str) {
 
   @check_up(node)
   @killed = proof_only(@killed.with_entry(node, @nodes[node]))
+  @last_commits_when_killed[node] = @nodes[node].last_commit
   @nodes.retain((name, _) => name != node)
 }
 

@@ -4,7 +4,7 @@ import ./prefix { Prefix, Scope }
 import ./record { Key }
 import ./script { Operation }
 import ./serial { bytes_of, has_run, value_after }
-import ./timestamp { Timestamp }
+import ./timestamp { Millis, Timestamp }
 import ./transaction { Transaction }
 import ./transcript { Transcript }
 
@@ -54,6 +54,8 @@ pub fn Job.begin(name: Str, gateway: Str, edit cluster: Cluster, edit out: Trans
   out.window_left(transaction, cluster)
   Job { name, transaction }
 }
+
+pub fn Job.set_limit(edit self, max_skew: Millis) { @transaction.set_limit(max_skew) }
 
 // If a node that it needs is down, it fails, and the operation is no part of the job.
 pub fn Job.perform(edit self, operation: Operation, edit cluster: Cluster, edit out: Transcript) {

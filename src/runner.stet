@@ -133,7 +133,10 @@ fn Runner.move_clocks(edit self, nodes: [Text], by: Int, edit out: Transcript) {
 
 fn Runner.set_limit(edit self, max_skew: Millis, edit out: Transcript) {
   @cluster.set_limit(max_skew)
+  for _, edit job in @jobs { job.set_limit(max_skew) }
+
   out.clocks(@cluster)
+  for name in @jobs.keys().sorted() { out.window_of(name, @jobs[name].transaction, @cluster) }
 }
 
 fn Runner.kill(edit self, node: Str, edit out: Transcript) {

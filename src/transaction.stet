@@ -4,15 +4,19 @@
 // node whose clock is fast. Two bounds rule that out: the skew limit, and the timestamp that the
 // version's node had reached when the transaction first visited it. Any version under both is in
 // doubt, and the transaction has to see it.
+//
+// The limit can change while the transaction is open. A lower one says nothing of how far apart the
+// clocks were before, so it never rules out a commit that the transaction was owed when it began.
 import ./cluster { Cluster, NodeDown }
 import ./history { Version, is_newest }
 import ./names { Names }
 import ./prefix { Prefix, Scope, covers_a_key_on_each_node }
 import ./record { Commit, Key }
-import ./timestamp { Timestamp, end_of }
+import ./timestamp { Millis, Timestamp, end_of }
 
 pub type Transaction {
   pub readonly gateway: Text,  // the node where it began
+  pub readonly first: Timestamp,
   pub readonly at: Timestamp,
   pub readonly limit: Timestamp,                 // its first timestamp plus the skew limit
   pub readonly observed: Map<Text, Timestamp>,   // each node's latest timestamp at the first visit
@@ -20,6 +24,9 @@ pub type Transaction {
   nodes_read: Set<Text> = Set(),                 // the nodes of those reads, in the same order
   pub readonly writes: Map<Key, Text?> = Map(),  // held at the gateway until it commits
   written: Map<Text, Names> = Map(),             // the keys of those writes, by node
+
+  // Each node's last commit before it began. It's empty if the skew was over the limit.
+  owed_through: Map<Text, Timestamp>,
 
   // The cluster just before it began, unless the skew was over the limit.
   promised: ProofOnly<Cluster?>,
@@ -73,7 +80,7 @@ pub spec fn Transaction.has_read(self, key: Key) -> Bool { any_covers(@reads, ke
 
 // Whether a version on this node may have been committed before the transaction began.
 pub spec fn Transaction.must_see(self, node: Text, at: Timestamp) -> Bool {
-  at <= @limit and if @observed.get(node) is some(observed) { at <= observed }
+  at <= @limit_on(node) and if @observed.get(node) is some(observed) { at <= observed }
 }
 
 spec fn is_unchanged(versions: [Version], from: Timestamp, to: Timestamp) -> Bool {
@@ -185,20 +192,38 @@ pub fn Transaction.begin(gateway: Str, edit cluster: Cluster) -> Transaction {
 
   spec promised = if cluster.is_skew_within_limit() { some(cluster) } else { none }
   cluster.check_up(gateway)
+  owed_through = if cluster.is_skew_within_limit() { cluster.last_commits() } else { Map() }
   at = cluster.issue(gateway)
   var observed = Map<Text, Timestamp>()
   observed[gateway] = at
   limit = end_of(at.wall + cluster.max_skew)
-  Transaction { gateway, at, limit, observed, promised: proof_only(promised) }
+  Transaction {
+    gateway,
+    first: at,
+    at,
+    limit,
+    observed,
+    owed_through,
+    promised: proof_only(promised),
+  }
+}
+
+pub fn Transaction.set_limit(edit self, max_skew: Millis) {
+  @limit = end_of(@first.wall + max_skew)
+}
+
+// Where its window on this node ends, unless a first visit cuts it short.
+fn Transaction.limit_on(self, node: Str) -> Timestamp {
+  max(@limit, @owed_through.get(node) else @limit)
 }
 
 // Where versions are still in doubt on this node.
 pub fn Transaction.window_on(self, node: Str) -> Window {
-  @window_through(@observed.get(node) else @limit)
+  @window_through(node, @observed.get(node) else @limit_on(node))
 }
 
-fn Transaction.window_through(self, observed: Timestamp) -> Window {
-  Window { after: @at, through: min(@limit, observed) }
+fn Transaction.window_through(self, node: Str, observed: Timestamp) -> Window {
+  Window { after: @at, through: min(@limit_on(node), observed) }
 }
 
 pub fn Transaction.read(edit self, key: Key, edit cluster: Cluster) -> Read {
@@ -244,7 +269,7 @@ pub fn Transaction.read(edit self, key: Key, edit cluster: Cluster) -> Read {
 
   latest = cluster.latest_on(key.node)
   observed = @observed.get(key.node) else latest
-  window = @window_through(observed)
+  window = @window_through(key.node, observed)
   version = cluster.history(key).version_at(max(@at, window.through))
 
   var found = Read { window, version, recheck: none }
@@ -307,7 +332,7 @@ pub fn Transaction.scan(edit self, prefix: Prefix, edit cluster: Cluster) -> Dou
   var doubt: Doubt? = none
   if @newest_in_doubt(covered, cluster) is some(newest) {
     node = newest.key.node
-    window = @window_through(@observed.get(node) else cluster.latest_on(node))
+    window = @window_through(node, @observed.get(node) else cluster.latest_on(node))
     doubt = Doubt { key: newest.key, window, recheck: @advance(newest.at, edit cluster) }
   }
 

@@ -40,10 +40,18 @@ pub fn Transcript.began(edit self, name: Str, transaction: Transaction, cluster:
   }
 }
 
-pub fn Transcript.window_left(edit self, transaction: Transaction, cluster: Cluster) {
+fn windows_text(transaction: Transaction, cluster: Cluster) -> Text {
   windows =
     cluster.clocks.readings.map((node, _) => "{node} {window_text(transaction.window_on(node))}")
-  @say("window: {windows.join(", ")}")
+  windows.join(", ")
+}
+
+pub fn Transcript.window_left(edit self, transaction: Transaction, cluster: Cluster) {
+  @say("window: {windows_text(transaction, cluster)}")
+}
+
+pub fn Transcript.window_of(edit self, name: Str, transaction: Transaction, cluster: Cluster) {
+  @say("{name}'s window: {windows_text(transaction, cluster)}")
 }
 
 pub fn Transcript.first_visit(edit self, node: Str, observed: Timestamp) {
