@@ -69,6 +69,16 @@ pub fn Audit.check(edit self, step: Str, transcript: Str) {
   match words[..] {
     ["tick", by] => for _, edit reading in @clocks { reading += by.to_int() else panic("{step}") }
     ["drift", node, by] => @clocks[node] += by.to_int() else panic("{step}")
+    ["limit", ms] => {
+      @max_skew = ms.to_int() else panic("{step}")
+
+      // Rule 8: it only shows windows, and each starts where its reader already was.
+      expect lines[0].starts_with("clocks: ")
+      for line in lines[1..] {
+        (name, some(_)) = line.cut_text("'s window: ") else panic("it isn't a window: {line}")
+        for node, _ in @clocks { @check_window(@readers[name], node, line) }
+      }
+    }
     ["begin", name, _, node] => @begin(name, node, time_of(lines[0].words().list()[3]))
     ["get" | "put" | "append" | "delete" | "scan" | "clear" | "commit", name, ..] => {
       @readers[name].steps.push(words)
@@ -180,7 +190,12 @@ fn Audit.check_explanation(edit self, name: Str, line: Str) {
     }
     ["version", at, _, key, _, "in", "doubt", _, _, after, through] => {
       expect reader.at == time_of(after) < time_of(at) <= time_of(through)
+
+      // Only a commit that it's owed can hold the window open past the limit.
       expect time_of(through).0 <= last_doubtful_wall
+        or @writes[..reader.owed].any(
+          write => node_of(write.key) == node_of(key) and write.at == time_of(through)
+        )
       expect @position_of(key, at) < reader.visits[node_of(key)]
     }
     ["version", at, _, key, _, "ignored", ..] => {

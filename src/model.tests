@@ -12,8 +12,10 @@ data Machine { clock: Int = 1000, is_up: Bool = true, latest: Time = (0, 0), sav
 data Client {
   name: Text,
   gateway: Text,
+  began: Time,
   at: Time,
   limit: Time,
+  owed: Map<Text, Time>,  // by node, the newest write that rule 1 promises it
   visits: Map<Text, Time>,
   steps: List<Words> = [],
   reads: List<Source> = [],
@@ -21,6 +23,7 @@ data Client {
 }
 
 pub type Model {
+  stored_max_skew: Int,
   max_skew: Int,
   machines: Map<Text, Machine>,
   furthest: Int = 1000,
@@ -32,7 +35,7 @@ pub type Model {
 data Refused { reason: Text }
 
 pub fn Model.new(nodes: [Text], max_skew: Int) -> Model {
-  Model { max_skew, machines: Map.of(nodes, node => (node, Machine {})) }
+  Model { stored_max_skew: max_skew, max_skew, machines: Map.of(nodes, node => (node, Machine {})) }
 }
 
 fn node_of(key: Str) -> Str { key.cut('/').0 }
@@ -51,7 +54,10 @@ fn quoted(value: Text?) -> Text {
 
 fn Write.line(self) -> Text { "{@key} = {quoted(@value)} (version {shown(@at)})" }
 
-fn Client.window_end(self, node: Str) -> Time { min(@limit, @visits.get(node) else @limit) }
+fn Client.window_end(self, node: Str) -> Time {
+  by_limit = min(@limit, @visits.get(node) else @limit)
+  if @owed.get(node) is some(owed) and owed > by_limit { owed } else { by_limit }
+}
 
 fn Client.window(self, node: Str) -> Text {
   if @at < @window_end(node) { "({shown(@at)}, {shown(@window_end(node))}]" } else { "none" }
@@ -68,7 +74,7 @@ pub fn Model.random_step(self, edit rng: random.Rng, has_wild_clocks: Bool) -> T
   if not @machines[node].is_up and rng.below(2) == 0 { return "start {node}" }
   if not @clients.has(name) { return "begin {name} at {node}" }
 
-  match rng.below(36) {
+  match rng.below(39) {
     0 => "kill {node}"
     1 => "abort {name}"
     2..=3 => "tick {rng.below(8)}"
@@ -85,6 +91,8 @@ pub fn Model.random_step(self, edit rng: random.Rng, has_wild_clocks: Bool) -> T
     15..=19 => "commit {name}"
     20..=23 => "scan {name} {prefix}"
     24..=25 => "clear {name} {prefix}"
+    26..=28 if has_wild_clocks => "limit {rng.below([10, 100][rng.below(2)])}"
+    26..=28 => "limit {@skew() + [0, 0, rng.below(20)][rng.below(3)]}"
     else => "get {name} {key}"
   }
 }
@@ -92,6 +100,7 @@ pub fn Model.random_step(self, edit rng: random.Rng, has_wild_clocks: Bool) -> T
 // What the transcript should end with. The steps that follow belong to the store's next run.
 pub fn Model.finish(edit self) -> Text {
   left_open = replace(edit @clients, Map()).keys().sorted()
+  @max_skew = @stored_max_skew
   @furthest = 1000
   for _, machine in @machines { @furthest = max(@furthest, machine.latest.0) }
   for _, edit machine in @machines {
@@ -135,6 +144,7 @@ fn Model.carry_out(edit self, words: Words) {
   match words[..] {
     ["tick", by] => @move_clocks(@machines.keys(), by)
     ["drift", node, by] => @move_clocks([node], by)
+    ["limit", ms] => @set_limit(ms.to_int() else panic("{ms} isn't a number"))
     ["kill", node] => @kill(node)
     ["start", node] => @start(node)
     ["begin", name, _, node] => @begin(name, node)
@@ -183,9 +193,22 @@ fn Model.move_clocks(edit self, nodes: [Text], by: Str) {
     @furthest = max(@furthest, @machines[node].clock)
   }
 
+  @show_clocks()
+}
+
+fn Model.show_clocks(edit self) {
   readings = @machines.map((node, machine) => "{node} {machine.clock}").join(", ")
   verdict = if @skew() > @max_skew { "OVER" } else { "within" }
   @lines.push("clocks: {readings}; skew {@skew()}, {verdict} the limit of {@max_skew}")
+}
+
+fn Model.set_limit(edit self, max_skew: Int) {
+  @max_skew = max_skew
+  @show_clocks()
+  for name in @clients.keys().sorted() {
+    @clients[name].limit = (@clients[name].began.0 + max_skew, Int.max_value())
+    @lines.push("{name}'s window: {@windows(@clients[name])}")
+  }
 }
 
 fn Model.kill(edit self, node: Str) {
@@ -212,19 +235,24 @@ fn Model.begin(edit self, name: Str, gateway: Str) {
   @need(gateway)
   at = @issue(gateway)
   limit = (at.0 + @max_skew, Int.max_value())
-  client = Client { name, gateway, at, limit, visits: Map.of_pairs([(Text(gateway), at)]) }
+  visits = Map.of_pairs([(Text(gateway), at)])
+  var client = Client { name, gateway, began: at, at, limit, owed: Map(), visits }
   @lines.push("{name} begins at {shown(at)}")
   if @skew() > @max_skew {
     @lines.push("warning: skew is over the limit, so {name} may miss earlier commits")
+  } else {
+    for write in @commits { client.owed[node_of(write.key)] = write.at }
   }
 
   @show_windows(client)
   @clients[name] = client
 }
 
-fn Model.show_windows(edit self, client: Client) {
-  @lines.push("window: " + @machines.map((node, _) => "{node} {client.window(node)}").join(", "))
+fn Model.windows(self, client: Client) -> Text {
+  @machines.map((node, _) => "{node} {client.window(node)}").join(", ")
 }
+
+fn Model.show_windows(edit self, client: Client) { @lines.push("window: {@windows(client)}") }
 
 // Returns the timestamp to restart at, if the client has to.
 fn Model.attempt(edit self, edit client: Client, step: Words) -> Time? {

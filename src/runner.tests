@@ -18,6 +18,7 @@ fn audited_run(seed: u64, has_wild_clocks: Bool) -> Text {
     for save in outcome.saves { logs[save.node].push(save.record) }
     audit.check(line.text, outcome.text)
     expect outcome.text == model.predict(line.text)
+    if line.step is :limit(_) { expect outcome.saves.is_empty() }  // Rule 9.
     if outcome.was_refused { expect runner.cluster.nodes.size < 3 }
     transcript += outcome.text
   }
@@ -34,7 +35,7 @@ test "random scripts reach every decision" {
   for seed in 0..20 { all += audited_run(u64(seed), false) }
   for words in [
     "in doubt", "reads unchanged", "restarts", "past the skew", "after the first", "resume",
-    "refused", "it read", "it scanned", "entries under",
+    "refused", "it read", "it scanned", "entries under", "'s window",
   ] {
     expect all.count(words) >= 10
   }
