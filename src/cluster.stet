@@ -159,10 +159,17 @@ pub fn Cluster.latest_on(self, node: Str) -> Timestamp {
   @nodes[node].latest
 }
 
-// The timestamp of each node's last commit, even if the node is down.
-pub fn Cluster.last_commits(self) -> Map<Text, Timestamp> {
-  var last_commits = copy @last_commits_when_killed
-  for name, node in @nodes { last_commits[name] = node.last_commit }
+// Each node's last commit, if it's later than `at`. That includes the nodes that are down.
+pub fn Cluster.last_commits_after(self, at: Timestamp) -> Map<Text, Timestamp> {
+  var last_commits = Map<Text, Timestamp>()
+  for name, last_commit in @last_commits_when_killed {
+    if last_commit > at { last_commits[name] = last_commit }
+  }
+
+  for name, node in @nodes {
+    if node.last_commit > at { last_commits[name] = node.last_commit }
+  }
+
   last_commits
 }
 

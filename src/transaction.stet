@@ -25,7 +25,8 @@ pub type Transaction {
   pub readonly writes: Map<Key, Text?> = Map(),  // held at the gateway until it commits
   written: Map<Text, Names> = Map(),             // the keys of those writes, by node
 
-  // Each node's last commit before it began. It's empty if the skew was over the limit.
+  // Each node's last commit before it began, if that's later than `first`. It's empty if the skew
+  // was over the limit.
   owed_through: Map<Text, Timestamp>,
 
   // The cluster just before it began, unless the skew was over the limit.
@@ -192,11 +193,11 @@ pub fn Transaction.begin(gateway: Str, edit cluster: Cluster) -> Transaction {
 
   spec promised = if cluster.is_skew_within_limit() { some(cluster) } else { none }
   cluster.check_up(gateway)
-  owed_through = if cluster.is_skew_within_limit() { cluster.last_commits() } else { Map() }
   at = cluster.issue(gateway)
   var observed = Map<Text, Timestamp>()
   observed[gateway] = at
   limit = end_of(at.wall + cluster.max_skew)
+  owed_through = if cluster.is_skew_within_limit() { cluster.last_commits_after(at) } else { Map() }
   Transaction {
     gateway,
     first: at,
