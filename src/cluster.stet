@@ -27,6 +27,7 @@ pub type Cluster {
   // No timestamp is ahead of all the clocks, which is why a window of `max_skew` is wide enough.
   claim every _, node in @nodes { node.latest.wall <= @clocks.furthest }
   claim every _, node in @killed { node.latest.wall <= @clocks.furthest }
+  claim every name, node in @killed { @last_commits_when_killed.get(name) == node.last_commit }
 
 // The clocks start in agreement, at the latest time that any node has used.
 pub fn Cluster.new(max_skew: Millis, take recovered: List<Node>) -> Cluster {
@@ -121,6 +122,10 @@ pub spec fn Cluster.has_queued_all_since(self, before: Cluster) -> Bool {
   @is_recorded_by(@unsaved_commits, before)
 }
 
+pub spec fn Cluster.has_nothing_to_save(self) -> Bool {
+  @unsaved_commits.is_empty() and every _, node in @nodes { node.latest <= node.ceiling }
+}
+
 // What the files have to give back: the versions that the node had, and no lower a timestamp.
 pub spec fn Cluster.is_restored_by(self, recovered: Node) -> Bool {
   @last_known(recovered.name) is some(node) and node.latest <= recovered.latest and every key: Key {
@@ -161,6 +166,12 @@ pub fn Cluster.latest_on(self, node: Str) -> Timestamp {
 
 // Each node's last commit, if it's later than `at`. That includes the nodes that are down.
 pub fn Cluster.last_commits_after(self, at: Timestamp) -> Map<Text, Timestamp> {
+  claim every name: Text {
+    if @last_known(name) is some(node) and node.last_commit > at {
+      result.get(name) == node.last_commit
+    }
+  }
+
   var last_commits = Map<Text, Timestamp>()
   for name, last_commit in @last_commits_when_killed {
     if last_commit > at { last_commits[name] = last_commit }
@@ -323,7 +334,8 @@ pub fn Cluster.take_saves(edit self) -> List<Save> {
       or any save in result { save.node == name and node.latest <= save.record.at() }
   }
 
-  claim every _, node in @nodes { node.latest <= node.ceiling }
+  claim @has_nothing_to_save()
+  claim if (old self).has_nothing_to_save() { result.is_empty() }
   claim every before: Cluster {
     if (old self).has_queued_all_since(before) { @is_recorded_by(result, before) }
   }

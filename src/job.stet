@@ -17,6 +17,12 @@ pub spec fn Job.is_sound(self, cluster: Cluster) -> Bool {
   @transaction.is_sound(cluster) and has_run(@transaction, @operations, cluster)
 }
 
+// Rule 8: nothing but its limit has changed.
+pub spec fn Job.has_new_limit(self, before: Job, max_skew: Int) -> Bool {
+  @transaction.has_new_limit(before.transaction, max_skew)
+    and identical(self, Job { ..before, transaction: @transaction })
+}
+
 // Rules 4 and 6: its reads still stand, whatever other jobs commit and whichever nodes are killed.
 pub proof fn stays_sound(job: Job, before: Cluster, after: Cluster) {
   about job.is_sound(before), after.builds_on(before)
@@ -55,7 +61,14 @@ pub fn Job.begin(name: Str, gateway: Str, edit cluster: Cluster, edit out: Trans
   Job { name, transaction }
 }
 
-pub fn Job.set_limit(edit self, max_skew: Millis) { @transaction.set_limit(max_skew) }
+pub fn Job.set_limit(edit self, max_skew: Millis) {
+  claim @has_new_limit(old self, max_skew)
+  claim every cluster: Cluster {
+    if (old self).is_sound(cluster) { @is_sound(cluster) }
+  }
+
+  @transaction.set_limit(max_skew)
+}
 
 // If a node that it needs is down, it fails, and the operation is no part of the job.
 pub fn Job.perform(edit self, operation: Operation, edit cluster: Cluster, edit out: Transcript) {

@@ -24,6 +24,16 @@ spec fn Runner.follows(self, before: Runner) -> Bool {
   @cluster.builds_on(before.cluster) and if before.is_sound() { @is_sound() }
 }
 
+spec fn Runner.has_new_limit(self, before: Runner, max_skew: Int) -> Bool {
+  @cluster.max_skew == max_skew and every name: Text {
+    if before.jobs.get(name) is some(earlier) {
+      @jobs.get(name) is some(job) and job.has_new_limit(earlier, max_skew)
+    } else {
+      not @jobs.has(name)
+    }
+  }
+}
+
 // What the proofs assume of the files, which is only tested.
 spec fn Runner.can_trust(self, loaded: Node?) -> Bool {
   if loaded is some(node) { @cluster.is_restored_by(node) }
@@ -57,6 +67,19 @@ pub fn Runner.run(edit self, line: Line, take loaded: Node?) -> Outcome {
         job.transaction.owed(key) == (old @cluster).versions(key)
       }
     }
+  }
+
+  // Rule 8: a `limit` is never refused, and each job stays open, with only its limit changed.
+  claim if line.step is :limit(max_skew) {
+    not result.was_refused and @has_new_limit(old self, max_skew)
+  } else {
+    @cluster.max_skew == old @cluster.max_skew
+  }
+
+  // Rule 9: no step leaves anything to be saved by the next, and a `limit` adds nothing.
+  claim @cluster.has_nothing_to_save()
+  claim if line.step is :limit(_) and (old @cluster).has_nothing_to_save() {
+    result.saves.is_empty()
   }
 
   var out = Transcript(), was_refused = false
@@ -132,6 +155,8 @@ fn Runner.move_clocks(edit self, nodes: [Text], by: Int, edit out: Transcript) {
 }
 
 fn Runner.set_limit(edit self, max_skew: Millis, edit out: Transcript) {
+  claim @has_new_limit(old self, max_skew) and @follows(old self)
+
   @cluster.set_limit(max_skew)
   for _, edit job in @jobs { job.set_limit(max_skew) }
 

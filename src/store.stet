@@ -104,6 +104,9 @@ pub fn Store.save_counts(self) {
 // Starts every node from its log, and finishes a commit that a crash left on only some of its
 // nodes. Commits are saved one at a time, so such a commit ends any log that has it.
 pub fn Store.recover(edit self) -> Cluster {
+  // Rule 9: it leaves nothing for the run's first step to save.
+  claim if succeeds { result.has_nothing_to_save() }
+
   var nodes = List<Node>(), last_commits = List<Commit>(), finished = Map<Text, Timestamp>()
   for name in @layout.nodes {
     // This refuses a missing log, where opening would make an empty one.

@@ -84,6 +84,11 @@ pub spec fn Transaction.must_see(self, node: Text, at: Timestamp) -> Bool {
   at <= @limit_on(node) and if @observed.get(node) is some(observed) { at <= observed }
 }
 
+// Whether no `limit` step could rule out a version on this node.
+spec fn Transaction.is_under_any_limit(self, node: Text, at: Timestamp) -> Bool {
+  at <= @first or (@owed_through.get(node) is some(last_commit) and at <= last_commit)
+}
+
 spec fn is_unchanged(versions: [Version], from: Timestamp, to: Timestamp) -> Bool {
   every version in versions { version.at <= from or version.at > to }
 }
@@ -119,10 +124,19 @@ pub spec fn Transaction.continues(
   cluster: Cluster,
 ) -> Bool {
   @gateway == before.gateway
+    and @first == before.first
     and @limit == before.limit
+    and identical(@owed_through, before.owed_through)
     and identical(@promised, before.promised)
     and (every node, at in before.observed { @observed.get(node) == at })
     and if before.is_sound(was) { @is_sound(cluster) }
+}
+
+// Rule 8: it differs from `before` only in its limit, so it has neither advanced nor restarted.
+pub spec fn Transaction.has_new_limit(self, before: Transaction, max_skew: Int) -> Bool {
+  @limit.wall == before.first.wall + max_skew
+    and @limit == end_of(@limit.wall)
+    and identical(self, Transaction { ..before, limit: @limit })
 }
 
 pub spec fn Transaction.can_recheck(self, cluster: Cluster) -> Bool {
@@ -164,6 +178,7 @@ pub spec fn Transaction.is_sound(self, cluster: Cluster) -> Bool {
     every version in @owed(key) {
       cluster.versions(key).has(version)
         and @must_see(key.node, version.at)
+        and @is_under_any_limit(key.node, version.at)
         and if @has_read(key) { version.at <= @at }
     }
   }
@@ -186,6 +201,10 @@ pub fn Transaction.begin(gateway: Str, edit cluster: Cluster) -> Transaction {
   }
 
   claim if succeeds { result.is_sound(cluster) and result.gateway == gateway }
+  claim if succeeds {
+    result.first == result.at and result.limit == end_of(result.at.wall + cluster.max_skew)
+  }
+
   claim if succeeds { result.reads.is_empty() and result.writes.is_empty() }
   claim if succeeds and (old cluster).is_skew_within_limit() {
     every key: Key { result.owed(key) == (old cluster).versions(key) }
@@ -210,6 +229,13 @@ pub fn Transaction.begin(gateway: Str, edit cluster: Cluster) -> Transaction {
 }
 
 pub fn Transaction.set_limit(edit self, max_skew: Millis) {
+  claim @has_new_limit(old self, max_skew)
+
+  // Rule 1: however low the limit, it must still see all that it's owed.
+  claim every cluster: Cluster {
+    if (old self).is_sound(cluster) { @is_sound(cluster) }
+  }
+
   @limit = end_of(@first.wall + max_skew)
 }
 
