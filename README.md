@@ -34,6 +34,7 @@ every node. It covers each key there whose name begins with START, which is lite
 |-|-|
 | `tick MS` | Moves every clock forward |
 | `drift NODE MS` | Moves one clock, forward or back |
+| `limit MS` | Sets the skew limit, from 0 to 10^18, for open and later transactions. It isn't saved, so each run starts with `init`'s |
 | `begin T at NODE` | Begins the transaction T, by that node's clock |
 | `get T KEY` | Reads |
 | `put T KEY VALUE`, `delete T KEY` | Writes, unseen by others until T commits |
@@ -52,6 +53,9 @@ A timestamp is `WALL.COUNT`: milliseconds, and a count within them. `1011.*` is 
 
 - A transaction's **window** on a node runs from its timestamp to its first timestamp plus the skew
   limit. It's cut short at the timestamp that the node had reached on the first visit.
+- A `limit` step moves that end at once, up or down. But if skew was within the limit when the
+  transaction began, the window still reaches the last commit that the node had then. In
+  examples/limit.txt, `limit 2` leaves `east (1000.0, 1008.1], north (1000.0, 1002.*]`.
 - A read that finds a version in the window rechecks the earlier reads. If none has changed by that
   version's timestamp, the transaction **advances** to it.
 - Otherwise it **restarts**, with its window on that node closed, and repeats its steps so far.
@@ -67,7 +71,7 @@ Proved for every step of a run, with any number of open transactions. These proo
 in memory, and assume that `start` gives a node back its versions, and no lower a timestamp:
 - If skew is within the limit when a transaction begins, none of its reads gets a version older than
   one that was committed by then, even after a restart, or on a node that was down at the time.
-  That goes for every key that a scan covers.
+  That goes for every key that a scan covers, and whatever `limit` steps follow.
 - A scan finds just the covered keys that have a value, counting the transaction's own writes. Unless
   the transaction restarts, no entry appears, vanishes or changes there, except by those writes.
 - When a `clear` commits, nothing is left under its prefix except what was written after it in the
@@ -80,6 +84,9 @@ in memory, and assume that `start` gives a node back its versions, and no lower 
 - A commit writes exactly what its steps would if they ran alone, after every earlier commit.
 - An open transaction's read, write or commit is refused only if a node that it uses is down, and
   that leaves the transaction as it was. A kill aborts just the transactions that began there.
+- A `limit` step is never refused, and has no records to save. Each open transaction stays open, and
+  nothing about it changes but its limit, which becomes its first timestamp plus the new one. No
+  other step changes the skew limit.
 - Each new version and ceiling is among the step's records to save, and no node is left with a
   timestamp above its ceiling.
 
@@ -102,6 +109,8 @@ Only tested:
   transaction and ends without a panic. Random scripts keep four transactions open at a time. A plain
   model predicts every line of them, in memory and on simulated files over several runs, and a
   separate audit judges the reads and explanations of those in memory by the rules.
+- That a window passes a lowered limit only as far as a commit that's owed, and that the next run
+  starts with the store's own limit.
 - The order of a scan's lines, and which version in doubt or which change the transcript names.
 - Parsing scripts, which nodes a prefix stands for, which clocks a step moves, what `show` lists,
   and the exit codes.

@@ -19,7 +19,7 @@ expect_text() {
 }
 
 examples=$(dirname "$0")/../examples
-for name in advance restart over-limit prefix out-of-order; do
+for name in advance restart over-limit prefix out-of-order limit; do
   expect_exit 0 "$PROGRAM" init "$name" west east north --max-skew 10
   expect_exit 0 "$PROGRAM" run "$name" "$examples/$name.txt"
   diff "$examples/$name.out" out
