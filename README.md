@@ -68,25 +68,26 @@ Those rules are in src/transaction.stet, src/job.stet and src/node.stet.
 
 ## What's proved, and what's tested
 Proved for every step of a run, with any number of open transactions. These proofs are about what's
-in memory, and assume that `start` gives a node back its versions, and no lower a timestamp:
+in memory. They assume that a killed node gets all its versions back from its files, and resumes at
+or above its last timestamp. That part is only tested.
 - If skew is within the limit when a transaction begins, none of its reads gets a version older than
   one that was committed by then, even after a restart, or on a node that was down at the time.
-  That goes for every key that a scan covers, and whatever `limit` steps follow.
+  That goes for every key that a scan covers, and whatever `limit` steps follow. Skew is how far the
+  slowest clock is behind the highest reading so far, so setting every clock back counts as skew.
 - A scan finds just the covered keys that have a value, counting the transaction's own writes. Unless
   the transaction restarts, no entry appears, vanishes or changes there, except by those writes.
 - When a `clear` commits, nothing is left under its prefix except what was written after it in the
   same transaction.
 - Unless the transcript reports a restart, a transaction's timestamp moves only if all its earlier
-  reads are unchanged. A recheck asks for a restart only if one has changed, and a read that
-  restarts closes a window on one of its nodes.
+  reads are unchanged. A recheck fails only if one has changed, and a read that restarts closes the
+  window on one of its nodes.
 - No node's timestamps go back, and a transaction begins above all that its node has used. No
-  version is lost, and none is added beneath a read.
+  version is lost, and once a key is read at a timestamp, no commit to it lands at or before that.
 - A commit writes exactly what its steps would if they ran alone, after every earlier commit.
 - An open transaction's read, write or commit is refused only if a node that it uses is down, and
   that leaves the transaction as it was. A kill aborts just the transactions that began there.
-- A `limit` step is never refused, and has no records to save. Each open transaction stays open, and
-  nothing about it changes but its limit, which becomes its first timestamp plus the new one. No
-  other step changes the skew limit.
+- A `limit` step is never refused, has no records to save, and never advances, restarts or aborts a
+  transaction. It gives each open one the new skew limit, and no other step changes that limit.
 - Each new version and ceiling is among the step's records to save, and no node is left with a
   timestamp above its ceiling.
 
@@ -95,22 +96,23 @@ Proved on the way to and from the files:
   just those records, in order, and fails if an append does. That each goes to its own node's log is
   only tested.
 - A node that's rebuilt from records has exactly their versions of its keys, and resumes above them
-  all. The records are refused only if their commits are out of order.
+  all. Given records that were read intact, that fails only if their commits are out of order.
 
 Checked at run time: no node takes on a timestamp that's ahead of every clock reading so far, a
-restart moves its transaction forward, and a log has as many records as it's known to have had.
+restart moves its transaction forward, and a log has at least the records that it had when a run
+last reached its end. **If a log is cut short, commits made since then can be lost with no warning.**
 
 Only tested:
-- That the logs give back the records that were saved, which the assumption about `start` rests on,
-  and all that carries over from one run to the next: acknowledged commits and ceilings last, and a
-  commit ends up on all its nodes or none. The tests use simulated kills, power cuts and disk faults,
-  and real kills. They also cut logs short, to see that the store is refused.
+- That the logs give back what was saved, after a `kill` or in the next run: acknowledged commits
+  last, timestamps don't go back, and a commit ends up on all its nodes or none. The tests use
+  simulated kills, power cuts and disk faults, real kills, and logs that are cut short.
 - What the transcript says, including each window and reason, and that each step reaches the right
   transaction and ends without a panic. Random scripts keep four transactions open at a time. A plain
   model predicts every line of them, in memory and on simulated files over several runs, and a
   separate audit judges the reads and explanations of those in memory by the rules.
-- That a window passes a lowered limit only as far as a commit that's owed, and that the next run
-  starts with the store's own limit.
+- That a window is no wider than "How it decides" says, and so that a lower `limit` narrows it, and
+  that nothing but a failed recheck restarts a transaction.
+- That each run starts with the limit given to `init`.
 - The order of a scan's lines, and which version in doubt or which change the transcript names.
 - Parsing scripts, which nodes a prefix stands for, which clocks a step moves, what `show` lists,
   and the exit codes.
