@@ -157,6 +157,19 @@ test "a transaction outlives a node that it visited, and a refused step can be g
   })
 }
 
+test "a transaction doesn't commit without a step that was refused" with scenarios {
+  with_store(() => {
+    expect run_steps("begin w at a; put w b/sea/1 x; commit w").exit_code == 0
+    (steps, missing) = each(
+      ("kill b; begin t at a; clear t b/sea/; put t a/sea retired", "clear t b/sea/"),
+      ("begin t at a; put t a/sea abandoned; begin t at a", "begin t at a"),
+    )
+    expect run_steps("{steps}; commit t").stdout
+      .contains("> commit t\n  refused: t is missing a step: {missing}\n")
+    expect run_command("show db").stdout.lines() == [`b/sea/1 = "x" (version 1000.1)`]
+  })
+}
+
 test "skew that's exactly the limit is within it" with scenarios {
   with_store(() => {
     expect run_steps("drift b 10; drift b 1").stdout.lines() == [
