@@ -23,6 +23,7 @@
 8. A `limit` step itself never advances, restarts or aborts my transaction.
 9. A `limit` step changes nothing in the store's files, so my next run starts with the store's own
    limit.
+10. My transaction never commits while one of its refused steps is missing.
 
 ## Other rules that a user would notice
 Clocks and nodes:

@@ -16,6 +16,7 @@ data Reader {
   scanned: List<Text> = [],        // each prefix, since then too
   own: Map<Text, Bool> = Map(),    // whether each key that it has written since then has a value
   steps: List<List<Text>> = [],
+  refused: List<(List<Text>, Int)> = [],  // each such step, and how many had succeeded by then
 }
 
 pub type Audit {
@@ -63,6 +64,10 @@ pub fn Audit.check(edit self, step: Str, transcript: Str) {
   lines = transcript.lines()[1..].map(line => Text(line.trim()))
   if transcript.contains("refused:") {
     expect lines.size == 1
+    if words[0] is not "commit" | "abort" and edit @readers.get(words[1]) is some(reader) {
+      reader.refused.push((words, reader.steps.size))
+    }
+
     return
   }
 
@@ -245,6 +250,9 @@ fn Audit.last_value(self, key: Str, own: Map<Text, Text?>) -> Text? {
 
 // Works out the writes as if the whole transaction ran alone, after all that has been acknowledged.
 fn Audit.commit(edit self, reader: Reader) {
+  // Rule 10.
+  expect reader.refused.all(((step, done)) => reader.steps[done..].has(step))
+
   var values = Map<Text, Text?>()
   for step in reader.steps {
     match step[..] {

@@ -18,6 +18,7 @@ data Client {
   owed: Map<Text, Time>,  // by node, the newest write that rule 1 promises it
   visits: Map<Text, Time>,
   steps: List<Words> = [],
+  missing: List<Text> = [],  // the lines that were refused and haven't been made up, in order
   reads: List<Source> = [],
   writes: Map<Text, Text?> = Map(),
 }
@@ -39,6 +40,8 @@ pub fn Model.new(nodes: [Text], max_skew: Int) -> Model {
 }
 
 fn node_of(key: Str) -> Str { key.cut('/').0 }
+
+fn words_of(step: Str) -> Words { step.words().map(word => Text(word)) }
 
 fn covers(prefix: Str, key: Str) -> Bool {
   key.starts_with(prefix.replace("*/", "{node_of(key)}/"))
@@ -72,9 +75,13 @@ pub fn Model.random_step(self, edit rng: random.Rng, has_wild_clocks: Bool) -> T
   prefix =
     "{if rng.below(3) == 0 { "*" } else { node }}/{["", "k0", "k1", "k10", "z"][rng.below(5)]}"
   if not @machines[node].is_up and rng.below(2) == 0 { return "start {node}" }
-  if not @clients.has(name) { return "begin {name} at {node}" }
+  client = @clients.get(name) else return "begin {name} at {node}"
+  if rng.below(3) == 0 and rng.choice(client.missing) is some(step) {
+    if step.starts_with("begin") { return "abort {name}" }
+    return words_of(step).join([" ", "  ", "\t"][rng.below(3)])
+  }
 
-  match rng.below(39) {
+  match rng.below(40) {
     0 => "kill {node}"
     1 => "abort {name}"
     2..=3 => "tick {rng.below(8)}"
@@ -93,6 +100,7 @@ pub fn Model.random_step(self, edit rng: random.Rng, has_wild_clocks: Bool) -> T
     24..=25 => "clear {name} {prefix}"
     26..=28 if has_wild_clocks => "limit {rng.below([10, 100][rng.below(2)])}"
     26..=28 => "limit {@skew() + [0, 0, rng.below(20)][rng.below(3)]}"
+    29 if rng.below(2) == 0 => "begin {name} at {node}"
     else => "get {name} {key}"
   }
 }
@@ -126,9 +134,21 @@ fn Model.place_in_listing(self, key: Str) -> (Int, Text) {
 pub fn Model.predict(edit self, step: Str) -> Text {
   @lines.clear()
   before = copy self
-  @carry_out(step.words().map(word => Text(word))) catch refused {
+  words = words_of(step)
+  var was_refused = false
+  @carry_out(words) catch refused {
     self = before
     @lines.push("refused: {refused.reason}")
+    was_refused = true
+  }
+
+  if words[0] is "get" | "append" | "scan" | "clear" | "begin"
+      and edit @clients.get(words[1]) is some(client) {
+    if was_refused {
+      client.missing.push(step)
+    } else {
+      client.missing.retain(line => words_of(line) != words)
+    }
   }
 
   for _, edit machine in @machines {
@@ -426,6 +446,10 @@ fn Model.restart(edit self, edit client: Client, at: Time) {
 }
 
 fn Model.commit(edit self, edit client: Client) {
+  if client.missing.first() is some(line) {
+    fail Refused { reason: "{client.name} is missing a step: {line}" }
+  }
+
   while not client.writes.is_empty() or client.steps.any(step => step[0] == "clear") {
     for node in @nodes_read(client) + client.writes.keys().map(key => Text(node_of(key))) {
       @need(node)

@@ -19,7 +19,11 @@ fn audited_run(seed: u64, has_wild_clocks: Bool) -> Text {
     audit.check(line.text, outcome.text)
     expect outcome.text == model.predict(line.text)
     if line.step is :limit(_) { expect outcome.saves.is_empty() }  // Rule 9.
-    if outcome.was_refused { expect runner.cluster.nodes.size < 3 }
+    if outcome.was_refused
+        and not ["is missing", "already open"].any(words => outcome.text.contains(words)) {
+      expect runner.cluster.nodes.size < 3
+    }
+
     transcript += outcome.text
   }
 
@@ -34,8 +38,20 @@ test "random scripts reach every decision" {
   var all = ""
   for seed in 0..20 { all += audited_run(u64(seed), false) }
   for words in [
-    "in doubt", "reads unchanged", "restarts", "past the skew", "after the first", "resume",
-    "refused", "it read", "it scanned", "entries under", "'s window",
+    "in doubt",
+    "reads unchanged",
+    "restarts",
+    "past the skew",
+    "after the first",
+    "resume",
+    "refused",
+    "it read",
+    "it scanned",
+    "entries under",
+    "'s window",
+    "missing a step: get",
+    "missing a step: scan",
+    "missing a step: begin",
   ] {
     expect all.count(words) >= 10
   }
