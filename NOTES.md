@@ -58,6 +58,11 @@ Transactions:
 - A read or a commit is refused if a node that it needs is down, even just for a recheck. The
   transaction stays open and unchanged, so that's no first visit, and the step can be given again.
   `put`, `delete` and a `get` of the transaction's own write need no node until the commit.
+- One success makes up for all of a step's refusals so far, and a restart's repeat makes up for none.
+  The spacing that's ignored includes that inside an `append`'s value. A refused `commit` isn't a
+  missing step, and a later transaction of the same name starts with none.
+- A missing step is reported ahead of a down node, as its earliest refusal that's still standing was
+  echoed.
 - Transactions that are open when the script ends are aborted. A finished one's name can be reused.
 
 Prefixes:

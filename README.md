@@ -45,6 +45,14 @@ every node. It covers each key there whose name begins with START, which is lite
 | `kill NODE` | Drops the node's memory, and the transactions that began there |
 | `start NODE` | Brings it back from its files |
 
+**A transaction doesn't commit without its refused steps.** A `get`, `append`, `scan`, `clear` or
+`begin` that's refused while T is open is *missing* from T, until the same step, spacing between words
+aside, is given again and succeeds. Until then `commit T` is refused, even if T only reads, and names
+the earliest. T stays open, and its other steps work. A refused `begin` can't be made up, so abort T.
+
+    > commit t
+      refused: t is missing a step: clear t east/sea/
+
 The exit code is 1 if a step was refused, as when its node is down (the script goes on), 2 for a
 mistake in the command or the script (nothing is run), and 3 if the store or the output failed.
 

@@ -1,14 +1,22 @@
 // A script's transaction, with the operations that it repeats when it has to restart.
 import ./cluster { Cluster }
+import ./missing { MissingSteps }
 import ./prefix { Prefix, Scope }
 import ./record { Key }
-import ./script { Operation }
+import ./script { Line, Operation }
 import ./serial { bytes_of, has_run, value_after }
 import ./timestamp { Millis, Timestamp }
 import ./transaction { Transaction }
 import ./transcript { Transcript }
 
-pub type Job { name: Text, pub readonly transaction: Transaction, operations: List<Operation> = [] }
+pub type Job {
+  name: Text,
+  pub readonly transaction: Transaction,
+  operations: List<Operation> = [],
+  pub readonly missing: MissingSteps = MissingSteps(),
+}
+
+pub data StepMissing { transaction: Text, line: Text }
 
 data MustRestart { at: Timestamp }
 
@@ -70,6 +78,10 @@ pub fn Job.set_limit(edit self, max_skew: Millis) {
   @transaction.set_limit(max_skew)
 }
 
+pub fn Job.note_step(edit self, line: Line, was_refused: Bool) {
+  if was_refused { @missing.add(line) } else { @missing.make_up(line) }
+}
+
 // If a node that it needs is down, it fails, and the operation is no part of the job.
 pub fn Job.perform(edit self, operation: Operation, edit cluster: Cluster, edit out: Transcript) {
   claim cluster.has_only_aged(old cluster)
@@ -127,8 +139,15 @@ pub fn Job.commit(edit self, edit cluster: Cluster, edit out: Transcript) {
   }
 
   claim if fails and (old self).is_sound(old cluster) {
-    identical(self, old self) and not @transaction.can_commit(cluster)
+    identical(self, old self) and not (@missing.is_empty() and @transaction.can_commit(cluster))
   }
+
+  // Rule 10.
+  claim if not (old @missing).is_empty() {
+    fails StepMissing(_) and identical(self, old self) and identical(cluster, old cluster)
+  }
+
+  if @missing.earliest() is some(line) { fail StepMissing { transaction: @name, line } }
 
   prove if not @operations.any(operation => operation.is_write()) {
     serial.has_committed(@operations, @transaction.at, cluster, cluster)

@@ -1,7 +1,7 @@
 // Carries out a script's steps. It touches no files: each step returns what has to be saved.
 import ./clocks { ClockOutOfRange }
 import ./cluster { Cluster, NodeDown, Save }
-import ./job { Job }
+import ./job { Job, StepMissing }
 import ./node { Node }
 import ./record { Key }
 import ./script { Line, Step }
@@ -87,11 +87,16 @@ pub fn Runner.run(edit self, line: Line, take loaded: Node?) -> Outcome {
     reason = match failure {
       Refusal(refusal) => refusal.reason
       NodeDown(down) => "{down.node} is down"
+      StepMissing(step) => "{step.transaction} is missing a step: {step.line}"
       ClockOutOfRange(clock) => "{clock.node}'s clock would be out of range"
     }
 
     out.say("refused: {reason}")
     was_refused = true
+  }
+
+  if line.step.transaction_built() is some(name) and edit @jobs.get(name) is some(job) {
+    job.note_step(line, was_refused)
   }
 
   spec stepped = @cluster

@@ -36,23 +36,15 @@ test "random scripts keep every rule" (seed: u64, has_wild_clocks: Bool) {
 
 test "random scripts reach every decision" {
   var all = ""
-  for seed in 0..20 { all += audited_run(u64(seed), false) }
+  for seed in 0..40 { all += audited_run(u64(seed), false) }
   for words in [
-    "in doubt",
-    "reads unchanged",
-    "restarts",
-    "past the skew",
-    "after the first",
-    "resume",
-    "refused",
-    "it read",
-    "it scanned",
-    "entries under",
-    "'s window",
-    "missing a step: get",
-    "missing a step: scan",
-    "missing a step: begin",
+    "in doubt", "reads unchanged", "restarts", "past the skew", "after the first", "resume",
+    "refused", "it read", "it scanned", "entries under", "'s window",
   ] {
-    expect all.count(words) >= 10
+    expect all.count(words) >= 20
+  }
+
+  for verb in ["get", "append", "scan", "clear", "begin"] {
+    expect all.contains("is missing a step: {verb}")
   }
 }
