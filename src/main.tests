@@ -1,8 +1,8 @@
 // These tests run the real main on a simulated machine.
 import random
 import server/scenarios {
-  CommandResult, check_all_or_nothing, check_concurrent, power_loss, read_file_bytes, remove_file,
-  run_command, start_command, write_file,
+  CommandResult, check_all_or_nothing, check_concurrent, main_host, power_loss, read_file_bytes,
+  remove_file, run_command, start_command, write_file,
 }
 import ./model { Model }
 
@@ -466,6 +466,25 @@ test "whatever fails, commits are whole, acknowledged ones last, and timestamps 
         if timestamp_after("{name} {event} at", first) is some(earlier) { expect earlier < resumed }
       }
     }
+  })
+}
+
+fn doubt_line(name: Str, at: Str) -> Text {
+  "doubt: {name}'s commit at {at} may still take effect: check with show before repeating it\n"
+}
+
+test "a commit that can't be saved on its second node is said to be in doubt" with scenarios {
+  with_store(() => {
+    expect run_steps("begin w at b; put w b/large {"v".repeat(200_000)}; commit w").exit_code == 0
+    main_host().edit_disk(disk => { disk.max_file_size = 300_000 })
+    value = "v".repeat(60_000)
+    result = run_steps("begin t at a; append t a/x {value}; append t b/x {value}; commit t")
+    expect result.exit_code == 3 and not result.stdout.contains("commit t")
+    expect result.stderr
+      == "doubt: node b: it can't be saved now: too_large\n" + doubt_line("t", "1000.1002")
+
+    main_host().edit_disk(disk => { disk.max_file_size = 1_000_000 })
+    expect run_command("show db").stdout.count("(version 1000.1002)") == 2
   })
 }
 
