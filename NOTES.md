@@ -24,6 +24,7 @@
 9. A `limit` step changes nothing in the store's files, so my next run starts with the store's own
    limit.
 10. My transaction never commits while one of its refused steps is missing.
+11. If saving my commit fails, I'm told that it may still take effect.
 
 ## Other rules that a user would notice
 Clocks and nodes:

@@ -488,6 +488,40 @@ test "a commit that can't be saved on its second node is said to be in doubt" wi
   })
 }
 
+test "wherever the disk fails, just a commit that was being saved is said to be in doubt"
+    with scenarios {
+  with_store(() => {
+    // The second commit restarts, the third saves a ceiling first, and the last has no writes.
+    steps = "tick 0; begin one at c; begin two at b; append two b/x two; put one a/x one; put one b/x one;"
+      + "commit one; commit two; begin late at a; put late b/y v; put late c/y v; tick 5; commit late;"
+      + "begin empty at a; clear empty b/z; tick 5; commit empty"
+    var model = Model(["a", "b", "c"], 10)
+    predicted = steps.split(';').map(step => model.predict(step.trim()))
+
+    failing_changes = [each(0..80)] + List.filled(each(0, 3), 0)
+    main_host().edit_disk(disk => { disk.failing_changes = failing_changes })
+    result = run_steps(steps)
+    main_host().edit_disk(disk => { disk.failing_changes = [] })
+
+    unprinted = predicted.get(result.stdout.count("> ")) else ""
+    if (unprinted.lines().last() else "").words().list()[..] is [name, "commits", _, at] {
+      expect result.exit_code == 3 and result.stderr.ends_with(doubt_line(name, at))
+      expect result.stderr.contains("doubt: node ")
+    } else {
+      expect not result.stderr.contains("may still take effect")
+    }
+
+    // The harm: a version that the user has heard nothing of.
+    shown = run_command("show db")
+    expect shown.exit_code == 0
+    for line in shown.stdout.lines() {
+      at = (line.cut_text("(version ").1 else panic("{line}")).trim_suffix(")")
+      expect result.stdout.contains("commits at {at}\n")
+        or result.stderr.contains("commit at {at} ")
+    }
+  })
+}
+
 test "two runs at once act as if one ran after the other" with scenarios {
   with_store(() => {
     for name in ["one", "two"] {
