@@ -81,6 +81,9 @@ Prefixes:
 Files:
 - A commit that a crash or a disk failure cut off before its acknowledgment may or may not have
   happened. The next `run` or `show` finishes it if any node saved it.
+- Any failure to save during a `commit` step brings the warning that it may still take effect, even
+  if no node got the commit. A later `run` or `show` that can't finish it doesn't warn again, since
+  the logs have no names of transactions. Nor does a commit that was saved but couldn't be printed.
 - After a crash or a disk failure, a log may have to be copied before it's safe to read. Until the
   disk has room for that, `run` and `show` fail.
 - A log that's missing, damaged or cut short stops the command. To tell the last, a run that reaches

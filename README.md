@@ -56,6 +56,12 @@ the earliest. T stays open, and its other steps work. A refused `begin` can't be
 The exit code is 1 if a step was refused, as when its node is down (the script goes on), 2 for a
 mistake in the command or the script (nothing is run), and 3 if the store or the output failed.
 
+**A commit that couldn't be saved may still take effect,** since the next `run` or `show` finishes it
+if any node has it. The run stops with 3, and says so on standard error:
+
+    doubt: node east: it can't be saved now: too_large
+    doubt: t's commit at 1000.1001 may still take effect: check with show before repeating it
+
 ## How it decides
 A timestamp is `WALL.COUNT`: milliseconds, and a count within them. `1011.*` is all of 1011.
 

@@ -4,7 +4,7 @@
 import cli
 import io
 import system
-import ./runner { Runner }
+import ./runner { Committed, Runner }
 import ./script { BadLine }
 import ./store { Layout, NodeNames, StoreError }
 import ./timestamp { Millis }
@@ -35,6 +35,9 @@ claim never uses Console except [io.write_stdout, cli.read, cli.report]
 
 data UnreadableScript { message: Text }
 
+// The next command finishes this commit if any of its nodes has saved it.
+data UnsavedCommit { commit: Committed, cause: StoreError }
+
 fn read_script(file: Path?) -> Text {
   contents = io.reader_or_stdin(file).read_all() catch e {
     fail UnreadableScript { message: "{e}" }
@@ -52,6 +55,13 @@ fn run_line(line: script.Line, edit runner: Runner, edit opened: store.Store) ->
       and identical(saves, outcome.saves[..])
   }
 
+  // Rule 11.
+  claim if store.Store.save failed _
+      and last Runner.run returned outcome
+      and outcome.commit is some(commit) {
+    fails UnsavedCommit(unsaved) and unsaved.commit == commit
+  }
+
   loaded = if runner.node_to_load(line.step) is some(name) {
     some(opened.load_node(name))
   } else {
@@ -59,7 +69,11 @@ fn run_line(line: script.Line, edit runner: Runner, edit opened: store.Store) ->
   }
 
   outcome = runner.run(line, loaded)
-  opened.save(outcome.saves)
+  opened.save(outcome.saves) catch cause {
+    commit = outcome.commit else fail cause
+    fail UnsavedCommit { commit, cause }
+  }
+
   io.write_stdout(outcome.text)
   outcome.was_refused
 }
@@ -100,6 +114,12 @@ fn report(exit_code: u8, message: Str) -> u8 {
   io.report(exit_code, "doubt: {system.unquoted_line(message)}")
 }
 
+fn report_unsaved(unsaved: UnsavedCommit) -> u8 {
+  _ = report(exit_io_failed, unsaved.cause.message)
+  subject = "{unsaved.commit.transaction}'s commit at {unsaved.commit.at}"
+  report(exit_io_failed, "{subject} may still take effect: check with show before repeating it")
+}
+
 fn carry_out(command: Command) -> u8 {
   match command {
     :init(folder, nodes, init) =>
@@ -118,6 +138,7 @@ fn main() -> u8 {
       UnreadableScript(e) => report(exit_bad_input, e.message)
       BadLine(bad) => report(exit_bad_input, "line {bad.number}: {bad.problem.message()}")
       StoreError(e) => report(exit_io_failed, e.message)
+      UnsavedCommit(unsaved) => report_unsaved(unsaved)
       io.Error(e) => report(exit_io_failed, "{e}")
     }
   }

@@ -481,10 +481,10 @@ test "a commit that can't be saved on its second node is said to be in doubt" wi
     result = run_steps("begin t at a; append t a/x {value}; append t b/x {value}; commit t")
     expect result.exit_code == 3 and not result.stdout.contains("commit t")
     expect result.stderr
-      == "doubt: node b: it can't be saved now: too_large\n" + doubt_line("t", "1000.1002")
+      == "doubt: node b: it can't be saved now: too_large\n" + doubt_line("t", "1000.1001")
 
     main_host().edit_disk(disk => { disk.max_file_size = 1_000_000 })
-    expect run_command("show db").stdout.count("(version 1000.1002)") == 2
+    expect run_command("show db").stdout.count("(version 1000.1001)") == 2
   })
 }
 
@@ -498,10 +498,11 @@ test "wherever the disk fails, just a commit that was being saved is said to be 
     var model = Model(["a", "b", "c"], 10)
     predicted = steps.split(';').map(step => model.predict(step.trim()))
 
-    failing_changes = [each(0..80)] + List.filled(each(0, 3), 0)
+    failing_changes = [each(0..=80)] + List.filled(each(0, 3), 0)
     main_host().edit_disk(disk => { disk.failing_changes = failing_changes })
     result = run_steps(steps)
     main_host().edit_disk(disk => { disk.failing_changes = [] })
+    if failing_changes[0] == 80 { expect result.exit_code == 0 }  // So every change was tried.
 
     unprinted = predicted.get(result.stdout.count("> ")) else ""
     if (unprinted.lines().last() else "").words().list()[..] is [name, "commits", _, at] {

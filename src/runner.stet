@@ -5,13 +5,15 @@ import ./job { Job, StepMissing }
 import ./node { Node }
 import ./record { Key }
 import ./script { Line, Step }
-import ./timestamp { Millis }
+import ./timestamp { Millis, Timestamp }
 import ./transcript { Transcript }
 
 pub type Runner { cluster: Cluster, jobs: Map<Text, Job> = Map() }
 
 // The text mustn't be shown until the saves are on disk.
-pub data Outcome { saves: List<Save>, text: Text, was_refused: Bool }
+pub data Outcome { saves: List<Save>, text: Text, was_refused: Bool, commit: Committed? }
+
+pub data Committed { transaction: Text, at: Timestamp }
 
 data Refusal { reason: Text }
 
@@ -82,8 +84,15 @@ pub fn Runner.run(edit self, line: Line, take loaded: Node?) -> Outcome {
     result.saves.is_empty()
   }
 
+  // Rule 11: each commit is named, in case it can't be saved.
+  claim if line.step is :commit(name) and not result.was_refused {
+    result.commit is some(commit) and commit.transaction == name
+  } else {
+    result.commit is none
+  }
+
   var out = Transcript(), was_refused = false
-  @carry_out(line.step, loaded, edit out) catch failure {
+  commit = @carry_out(line.step, loaded, edit out) catch failure {
     reason = match failure {
       Refusal(refusal) => refusal.reason
       NodeDown(down) => "{down.node} is down"
@@ -93,6 +102,7 @@ pub fn Runner.run(edit self, line: Line, take loaded: Node?) -> Outcome {
 
     out.say("refused: {reason}")
     was_refused = true
+    none
   }
 
   if line.step.transaction_built() is some(name) and edit @jobs.get(name) is some(job) {
@@ -103,7 +113,7 @@ pub fn Runner.run(edit self, line: Line, take loaded: Node?) -> Outcome {
   saves = @cluster.take_saves()
   prove @cluster.builds_on(stepped)
   prove if stepped.builds_on(old @cluster) { @cluster.builds_on(old @cluster) }
-  Outcome { saves, text: "> {line.text}\n{out.text}", was_refused }
+  Outcome { saves, text: "> {line.text}\n{out.text}", was_refused, commit }
 }
 
 // The end of the transcript.
@@ -111,7 +121,7 @@ pub fn Runner.finish(take self) -> Text {
   @jobs.keys().sorted().map(name => "{name} was left open, and is aborted\n").join("")
 }
 
-fn Runner.carry_out(edit self, step: Step, take loaded: Node?, edit out: Transcript) {
+fn Runner.carry_out(edit self, step: Step, take loaded: Node?, edit out: Transcript) -> Committed? {
   claim if (old self).can_trust(old loaded) {
     @cluster.builds_on(old @cluster) and @cluster.has_queued_all_since(old @cluster)
   }
@@ -143,13 +153,17 @@ fn Runner.carry_out(edit self, step: Step, take loaded: Node?, edit out: Transcr
     :commit(name) => {
       edit job = @jobs.get(name) else fail not_open(name)
       job.commit(edit @cluster, edit out)
+      at = job.transaction.at
       _ = @jobs.swap_remove(name)
+      return Committed { transaction: name, at }
     }
     :abort(name) => {
       if @jobs.swap_remove(name) is none { fail not_open(name) }
       out.say("{name} is aborted")
     }
   }
+
+  none
 }
 
 fn not_open(name: Str) -> Refusal { Refusal { reason: "{name} isn't open" } }
