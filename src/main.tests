@@ -68,6 +68,17 @@ test "damaged counts are reported" with scenarios {
 // Runs a script whose steps are separated by semicolons.
 fn run_steps(steps: Str) -> CommandResult { run_command("run db", input: steps.replace(";", "\n")) }
 
+test "init after a lost layout doesn't hide a node whose name is mistyped" with scenarios {
+  with_store(() => {
+    expect run_steps("begin w at b; put w b/x one; commit w").exit_code == 0
+    remove_file("db/layout.json")
+    expect run_command("init db a d c --max-skew 10")
+      == store_failure("init would leave out nodes that have records here: b")
+    expect run_command("init db a b c --max-skew 10") == CommandResult {}
+    expect run_command("show db").stdout.lines() == [`b/x = "one" (version 1000.1)`]
+  })
+}
+
 test "a commit is there in the next run, even for a reader with a slow clock" with scenarios {
   with_store(() => {
     expect run_steps("tick 50; begin w at a; put w b/x one; put w a/x two; commit w").exit_code == 0
