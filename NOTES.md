@@ -25,6 +25,7 @@
    limit.
 10. My transaction never commits while one of its refused steps is missing.
 11. If saving my commit fails, I'm told that it may still take effect.
+12. `init` never leaves out a node that has records in the folder.
 
 ## Other rules that a user would notice
 Clocks and nodes:

@@ -40,6 +40,20 @@ test "whatever fails, a store is made whole or not at all" with scenarios {
   with_store(() => check_all_or_nothing("init new a b --max-skew 1", reads: ["show new"]))
 }
 
+test "wherever init is interrupted, it can be repeated with other names" with scenarios {
+  with_store(() => {
+    _ = simulate(() => run_command("init new a b --max-skew 1"))
+    expected = if read_file_bytes("new/layout.json") is none {
+      CommandResult {}
+    } else {
+      store_failure("there's a store there already")
+    }
+
+    expect run_command("init new c --max-skew 1") == expected
+    expect run_command("show new") == CommandResult {}
+  })
+}
+
 test "a node whose log is gone isn't taken for an empty one" with scenarios {
   with_store(() => {
     for file in log_files("b") { remove_file(file) }
