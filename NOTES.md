@@ -92,6 +92,10 @@ Files:
   commits stand. Records that were added since then can be lost from a log's end unnoticed, unless
   that would leave a commit on only some of its nodes.
 - No command salvages a store with a damaged log: restore the whole folder from one backup. If only
-  layout.json is lost, `init` takes over the logs that it finds, and can't check that the nodes and
-  the limit are the ones that the store had.
+  layout.json is lost, `init` takes over the logs that it finds. It can't check the limit, the order
+  of the nodes, or a node whose log is gone.
+- `init` exits with 3 and changes nothing if there's a log for a node that isn't named, unless that
+  log is sound and has no records. It names each such node. A log that counts.json shows to be cut
+  short isn't sound, and what an interrupted `init` left is. By rule 5, a node also has records if
+  another's log has a commit that writes to it, so it can't be left out unless all logs can be read.
 - One command uses a store at a time. A second fails at once.

@@ -103,9 +103,9 @@ test "whatever the logs lose from their ends, no commit is served in part" {
 // Loses the layout, and makes the store again. Returns the message if that's refused.
 fn refusal_of(nodes: NodeNames) -> Text? {
   io.remove("db/layout.json")
-  before = (copy Fs.files, Fs.changes_tried)
+  before = (copy Fs.files, io.list_names("db"), io.list_names("db/nodes"))
   create("db", Layout { max_skew: 10, nodes }) catch StoreError(e) {
-    expect (Fs.files, Fs.changes_tried) == before
+    expect (Fs.files, io.list_names("db"), io.list_names("db/nodes")) == before
     return e.message
   }
 
