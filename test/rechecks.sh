@@ -30,3 +30,19 @@ expect_count 1000 'j advances'
 
 run west east "$new_keys"' print "begin j at west\nscan j */old/";'"$oldest_first"
 expect_count 1000 'j advances'
+
+# The scanned node goes on committing between the advances, outside the prefix.
+run west west "$new_keys"' print "begin j at west\nscan j west/old/"
+  for (i = 0; i < 1000; i++) print "get j east/new/" i "\nbegin w at west\nput w west/log " i "\ncommit w"'
+expect_count 1000 'j advances'
+
+# All that was scanned changes, but later than any of the advances.
+run west west "$new_keys"' print "begin j at west\nscan j west/"
+  print "tick 100\nbegin w at west\nclear w west/\ncommit w";'"$oldest_first"
+expect_count 1000 'j advances'
+
+# The other way around: 50,000 small scans are each rechecked across a large commit elsewhere.
+run west west 'print "begin j at west"
+  for (i = 0; i < 50000; i++) print "scan j west/none/" i
+  print "begin w at west\nclear w west/old/\ncommit w\nput j west/done v\ncommit j"'
+expect_count 1 '50,000 earlier reads unchanged'
