@@ -137,6 +137,10 @@ that commit. Committing a million entries and reading them back took 7 s and 1.3
 rechecks every earlier read, so a transaction that advanced on each of 10,000 reads took 2 s, and on
 each of 40,000, 30 s. A `start` reads its node's whole log again.
 
-A scan or its recheck takes time for the keys that it covers, deleted ones included. Among 200,000
-entries, 10,000 transactions that each scanned ten took 0.5 s in all. A node sorts its new names when
-a scan first needs them, so the first scan after it starts takes about 1 s for each million.
+A scan takes time for the keys that it covers, deleted ones included. Among 200,000 entries, 10,000
+transactions that each scanned ten took 0.5 s in all. A node sorts its new names when a scan first
+needs them, so the first scan after it starts takes about 1 s for each million.
+
+A scan's recheck takes time, on each node, for those keys or for the versions that the advance passes
+over, whichever are fewer. Committing 200,000 entries, scanning them and advancing 1,000 times took
+under 2 s.

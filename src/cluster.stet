@@ -223,6 +223,32 @@ pub fn Cluster.keys_on(edit self, node: Str, start: Str) -> List<Key> {
   @nodes[node].keys_starting_with(start)
 }
 
+// Covered keys, in `show`'s order, including all that have a version in (after, through].
+pub fn Cluster.keys_to_recheck(
+  edit self,
+  prefix: Prefix,
+  after: Timestamp,
+  through: Timestamp,
+) -> List<Key> {
+  claim @has_only_aged(old self)
+  claim succeeds == every node in prefix.nodes { (old @nodes).has(node) }
+  claim if succeeds {
+    (every key in result { prefix.covers(key) }) and every key: Key {
+      every version in @versions(key) {
+        if prefix.covers(key) and after < version.at <= through { result.has(key) }
+      }
+    }
+  }
+
+  var keys = List<Key>()
+  for node in prefix.nodes {
+    @check_up(node)
+    keys += @nodes[node].keys_to_recheck(prefix.start, after, through)
+  }
+
+  keys
+}
+
 pub fn Cluster.move_clocks(edit self, nodes: [Text], by: Int) { @clocks = @clocks.moved(nodes, by) }
 
 pub fn Cluster.set_limit(edit self, max_skew: Millis) { @max_skew = max_skew }

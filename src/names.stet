@@ -36,6 +36,11 @@ pub fn Names.starting_with(edit self, start: Str) -> List<Text> {
   found
 }
 
+// How many a search would find, at least. It's far quicker than the search, and sorts nothing.
+pub fn Names.least_count(self, start: Str) -> Int {
+  sorted.with_prefix(@ordered.iter(), start).count()
+}
+
 test "each search finds just the names so far with that start" (steps: List<(Text, Text)>) {
   var names = Names(), all = List<Text>()
   for (start, rest) in steps {

@@ -2,6 +2,7 @@
 import ./history { History, Version }
 import ./names { Names }
 import ./record { Commit, Key, Record }
+import ./timeline { Entry, Timeline }
 import ./timestamp { Millis, Timestamp }
 
 // How many timestamps one saved ceiling covers. The room is in the count and not in the wall time,
@@ -17,7 +18,8 @@ pub type Node {
   pub readonly ceiling: Timestamp = origin,  // the highest that's in its records
   pub readonly last_commit: Timestamp = origin,
   pub readonly histories: Map<Key, History> = Map(),
-  names: Names = Names(),  // of the keys in `histories`
+  names: Names = Names(),           // of the keys in `histories`
+  timeline: Timeline = Timeline(),  // of their versions
 }
   claim @last_commit <= @latest
   claim every _, history in @histories {
@@ -25,6 +27,12 @@ pub type Node {
   }
   claim every key: Key {
     (key.node == @name and @names.has(key.name)) == @histories.has(key)
+  }
+  claim every entry in @timeline.entries { entry.at <= @last_commit }
+  claim every key, history in @histories {
+    every version in history.versions {
+      @timeline.entries.has(Entry { at: version.at, name: key.name })
+    }
   }
   claim every method { @latest >= old @latest }
 
@@ -97,6 +105,35 @@ pub fn Node.keys_starting_with(edit self, start: Str) -> List<Key> {
   @names.starting_with(start).map(name => Key { node: @name, name })
 }
 
+// Keys with this start, in order, including all that have a version in (after, through]. It goes by
+// whichever are fewer: the keys with that start, or the versions in that interval.
+pub fn Node.keys_to_recheck(
+  edit self,
+  start: Str,
+  after: Timestamp,
+  through: Timestamp,
+) -> List<Key> {
+  claim every key in result { key.node == @name and key.name.starts_with(start) }
+  claim every key: Key {
+    every version in @history(key).versions {
+      if key.name.starts_with(start) and after < version.at <= through { result.has(key) }
+    }
+  }
+
+  claim @latest == old @latest
+
+  written = @timeline.between(after, through)
+  if written.size > @names.least_count(start) { return @keys_starting_with(start) }
+
+  var keys = List<Key>()
+  for entry in written {
+    if entry.name.starts_with(start) { keys.push(Key { node: @name, name: entry.name }) }
+  }
+
+  keys.sort()
+  keys
+}
+
 pub fn Node.issue(edit self, reading: Millis) -> Timestamp {
   claim result > old @latest and @latest == result
 
@@ -140,6 +177,7 @@ pub fn Node.apply(edit self, commit: Commit) {
       count = @histories.size
       @histories.get_or_insert(key, History()).add(Version { at: commit.at, value })
       if @histories.size > count { @names.add(key.name) }
+      @timeline.add(commit.at, key.name)
     }
   }
 

@@ -595,8 +595,7 @@ fn Transaction.first_change(self, to: Timestamp, edit cluster: Cluster) -> Chang
       :key(key) => if cluster.history(key).next_change(@at) is some(at) and at <= to {
         return Change { key, at }
       }
-      :prefix(prefix) => if @next_change_under(prefix, edit cluster) is some(change)
-          and change.at <= to {
+      :prefix(prefix) => if @first_change_under(prefix, to, edit cluster) is some(change) {
         return change
       }
     }
@@ -605,20 +604,25 @@ fn Transaction.first_change(self, to: Timestamp, edit cluster: Cluster) -> Chang
   none
 }
 
-// The earliest change to a covered key since its timestamp. A tie goes to the first key.
-fn Transaction.next_change_under(self, prefix: Prefix, edit cluster: Cluster) -> Change? {
+// The earliest change to a covered key between its timestamp and `to`. A tie goes to the first key.
+fn Transaction.first_change_under(
+  self,
+  prefix: Prefix,
+  to: Timestamp,
+  edit cluster: Cluster,
+) -> Change? {
   claim cluster.has_only_aged(old cluster)
   claim succeeds == every node in prefix.nodes { (old cluster).nodes.has(node) }
   claim if succeeds and result is some(change) {
     prefix.covers(change.key)
-      and change.at > @at
+      and @at < change.at <= to
       and any version in cluster.versions(change.key) { version.at == change.at }
   }
 
   claim if succeeds {
     every key: Key {
       every version in cluster.versions(key) {
-        if prefix.covers(key) and version.at > @at {
+        if prefix.covers(key) and @at < version.at <= to {
           result is some(change) and change.at <= version.at
         }
       }
@@ -626,16 +630,16 @@ fn Transaction.next_change_under(self, prefix: Prefix, edit cluster: Cluster) ->
   }
 
   var earliest: Change? = none
-  covered = cluster.keys_under(prefix)
-  for done, key in covered {
-    invariant every earlier in covered[..done] {
+  keys = cluster.keys_to_recheck(prefix, @at, to)
+  for done, key in keys {
+    invariant every earlier in keys[..done] {
       every version in cluster.versions(earlier) {
-        if version.at > @at { earliest is some(change) and change.at <= version.at }
+        if @at < version.at <= to { earliest is some(change) and change.at <= version.at }
       }
     }
 
     at = cluster.history(key).next_change(@at) else continue
-    if earliest is some(found) and found.at <= at { continue }
+    if at > to or (earliest is some(found) and found.at <= at) { continue }
     earliest = Change { key, at, prefix }
   }
 

@@ -122,6 +122,20 @@ test "a recheck names the first-made read that changed, and a prefix's earliest 
     == Change { key: a_y, at: stamp(1002), prefix: on("a", "") }
 }
 
+test "a tie between changes goes to the first key, whether or not the scan covers many others" {
+  var cluster = skewed_cluster(8)
+  for i in 0..each(0, 5) {
+    plant(edit cluster, Key { node: "a", name: "x/{i}" }, stamp(900 + i))
+  }
+
+  var reader = Transaction.begin("a", edit cluster)
+  _ = reader.scan(on("a", "x"), edit cluster)
+  keys = [a_y, Key { node: "a", name: "xz" }, a_x, Key { node: "a", name: "w" }]
+  cluster.apply(Commit { at: stamp(1002), writes: Map.of(keys, key => (key, some("v"))) })
+  expect reader.commit(edit cluster).change
+    == Change { key: a_x, at: stamp(1002), prefix: on("a", "x") }
+}
+
 test "a prefix has changed just if a covered key has, at or before the new timestamp" {
   key = each(a_x, a_y)
   changed_at = each(stamp(1005), stamp(1005, 1))
