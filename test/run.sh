@@ -45,3 +45,5 @@ expect_text err "there's no store there"
 
 expect_exit 0 "$PROGRAM" --help
 expect_text out usage
+expect_exit 3 without_output "$PROGRAM" --help
+expect_text err 'standard output'
