@@ -33,6 +33,10 @@ const write_size = 65_536  // how much of a listing is gathered for each write
 // run_line's claim.
 claim never uses Console except [io.write_stdout, cli.read, cli.report]
 
+// Those two print nothing but help, and only if they're allowed to.
+claim before cli.read<Command>(prints_help: prints_help) { not prints_help }
+claim before cli.report(e) { e.reason is not :help }
+
 data UnreadableScript { message: Text }
 
 // The next command finishes this commit if any of its nodes has saved it.

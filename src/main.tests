@@ -128,6 +128,21 @@ test "a listing that can't be printed exits with 3" with scenarios {
   })
 }
 
+test "help that can't be printed exits with 3, however it's asked for" with scenarios {
+  with_store(() => {
+    command = each("", "init", "run", "show")
+    arguments = each("{command} --help", "{command} -h", "help {command}")
+    printed = run_command(arguments)
+    expect printed.exit_code == 0 and printed.stderr == ""
+    expect printed.stdout.starts_with("usage: doubt {command}")
+    expect printed.stdout.ends_with("  -h, --help\n")
+
+    process = start_command(arguments)
+    process.close_output()
+    expect process.wait_for_exit(1m) == 3
+  })
+}
+
 test "a killed node loses its open transactions, and its timestamps go on rising" with scenarios {
   with_store(() => {
     expect run_steps("begin t at a; kill a; drift a -500; start a; begin t at a") == CommandResult {
