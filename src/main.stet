@@ -124,7 +124,13 @@ fn report_unsaved(unsaved: UnsavedCommit) -> u8 {
   report(exit_io_failed, "{subject} may still take effect: check with show before repeating it")
 }
 
-fn carry_out(command: Command) -> u8 {
+fn carry_out() -> u8 {
+  command = cli.read<Command>("doubt", prints_help: false) catch e {
+    if e.reason is not :help { return cli.report(e) }
+    io.write_stdout(e.help.map(line => "{line}\n").join(""))
+    return 0
+  }
+
   match command {
     :init(folder, nodes, init) =>
       store.create(folder.path(), Layout { max_skew: init.max_skew, nodes })
@@ -136,8 +142,7 @@ fn carry_out(command: Command) -> u8 {
 }
 
 fn main() -> u8 {
-  command = cli.read<Command>("doubt") catch e { return cli.report(e) }
-  carry_out(command) catch failure {
+  carry_out() catch failure {
     match failure {
       UnreadableScript(e) => report(exit_bad_input, e.message)
       BadLine(bad) => report(exit_bad_input, "line {bad.number}: {bad.problem.message()}")
