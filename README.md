@@ -62,6 +62,17 @@ if any node has it. The run stops with 3, and says so on standard error:
     doubt: node east: it can't be saved now: too_large
     doubt: t's commit at 1000.1001 may still take effect: check with show before repeating it
 
+## Backups
+**Copy a store whole, and only while no command is using it.** Even `show` can write to it. Restore it
+whole too, from one backup.
+
+A copy that's made during a run gets each node's log from a different moment. It may be refused as cut
+short. Worse, it may open with no warning and have holes: a commit on east can be there without the
+commit on west that it had read. Copying only some of the files, or mixing backups, can do the same.
+
+If only layout.json is lost, repeat `init` as it was first given. It takes over the logs, and exits
+with 3 if it would leave out a node that has records there, or whose log isn't sound.
+
 ## How it decides
 A timestamp is `WALL.COUNT`: milliseconds, and a count within them. `1011.*` is all of 1011.
 
