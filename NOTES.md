@@ -1,14 +1,5 @@
 # Notes
 
-## Open questions
-- Is it right that a lower `limit` stops short of hiding a commit? The ticket ends an open
-  transaction's window at its first timestamp plus the new limit, and that can break rule 1. Under a
-  limit of 10, east is 8 ahead and commits at 1008.1, and then j begins at 1000.0 on west. The clocks
-  come to agree, and `limit 2` follows. Skew was never over the limit, yet a window that ended at
-  1002.* would miss the commit. So rule 1 wins, and j's window on east ends at 1008.1.
-- Should that hold even if the new limit is OVER? It does today, since README.md promises rule 1 to
-  any transaction that began with skew within the limit, whatever follows.
-
 ## Rules that must always hold
 1. While skew stays within the limit, my transaction sees every commit that was acknowledged before
    it began, in a scan as in a `get`.
@@ -26,6 +17,8 @@
 10. My transaction never commits while one of its refused steps is missing.
 11. If saving my commit fails, I'm told that it may still take effect.
 12. `init` never leaves out a node that has records in the folder.
+13. If my transaction began with skew within the limit, a lower `limit` never hides a commit that was
+    acknowledged before then, even if the new limit is OVER.
 
 ## Other rules that a user would notice
 Clocks and nodes:
