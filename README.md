@@ -109,8 +109,12 @@ or above its last timestamp. That part is only tested.
 - No node's timestamps go back, and a transaction begins above all that its node has used. No
   version is lost, and once a key is read at a timestamp, no commit to it lands at or before that.
 - A commit writes exactly what its steps would if they ran alone, after every earlier commit.
-- An open transaction's read, write or commit is refused only if a node that it uses is down, and
-  that leaves the transaction as it was. A kill aborts just the transactions that began there.
+- An open transaction's read, write or commit is refused only if a node that it uses is down, or for
+  a commit, if a step is missing. That leaves its timestamp, reads and writes as they were. A kill
+  aborts just the transactions that began there.
+- A step is missing from when it's refused until the same step succeeds, and only then. A commit with
+  a step missing is refused, adds no version, and leaves its transaction open and unchanged. Which
+  lines count as the same step, and which one the refusal names, is only tested.
 - A `limit` step is never refused, has no records to save, and never advances, restarts or aborts a
   transaction. It gives each open one the new skew limit, and no other step changes that limit.
 - Each new version and ceiling is among the step's records to save, and no node is left with a
@@ -120,6 +124,9 @@ Proved on the way to and from the files:
 - A step is printed only after the call to save its records has succeeded, and that call appends
   just those records, in order, and fails if an append does. That each goes to its own node's log is
   only tested.
+- If that call fails for a commit, the step fails with an error that carries the transaction's name.
+  The warning that's printed for it, and its timestamp, are only tested, by failing each change to
+  the disk in a run.
 - A node that's rebuilt from records has exactly their versions of its keys, and resumes above them
   all. Given records that were read intact, that fails only if their commits are out of order.
 
@@ -138,6 +145,8 @@ Only tested:
 - That a window is no wider than "How it decides" says, and so that a lower `limit` narrows it, and
   that nothing but a failed recheck restarts a transaction.
 - That each run starts with the limit given to `init`.
+- That `init` leaves out no node that has records, changes nothing when it refuses for that, and can
+  be repeated with other names after an interruption.
 - The order of a scan's lines, and which version in doubt or which change the transcript names.
 - Parsing scripts, which nodes a prefix stands for, which clocks a step moves, what `show` lists,
   and the exit codes.

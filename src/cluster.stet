@@ -241,7 +241,20 @@ pub fn Cluster.keys_to_recheck(
   }
 
   var keys = List<Key>()
-  for node in prefix.nodes {
+  for done, node in prefix.nodes {
+    invariant @has_only_aged(old self)
+    invariant every earlier in prefix.nodes[..done] { @nodes.has(earlier) }
+    invariant every key in keys { prefix.covers(key) }
+    invariant every key: Key {
+      every version in (old self).versions(key) {
+        if prefix.nodes[..done].has(key.node)
+            and key.name.starts_with(prefix.start)
+            and after < version.at <= through {
+          keys.has(key)
+        }
+      }
+    }
+
     @check_up(node)
     keys += @nodes[node].keys_to_recheck(prefix.start, after, through)
   }

@@ -126,11 +126,18 @@ pub fn Node.keys_to_recheck(
   if written.size > @names.least_count(start) { return @keys_starting_with(start) }
 
   var keys = List<Key>()
-  for entry in written {
+  for done, entry in written {
+    invariant every key in keys { key.node == @name and key.name.starts_with(start) }
+    invariant every earlier in written[..done] {
+      if earlier.name.starts_with(start) { keys.has(Key { node: @name, name: earlier.name }) }
+    }
+
     if entry.name.starts_with(start) { keys.push(Key { node: @name, name: entry.name }) }
   }
 
+  spec found = keys
   keys.sort()
+  prove every key: Key { keys.has(key) == found.has(key) }
   keys
 }
 

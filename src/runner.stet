@@ -36,6 +36,22 @@ spec fn Runner.has_new_limit(self, before: Runner, max_skew: Int) -> Bool {
   }
 }
 
+// A step is missing from its job from when it's refused until it succeeds, and only then.
+spec fn Runner.has_noted(self, line: Line, was_refused: Bool, before: Runner) -> Bool {
+  every name, job in @jobs {
+    every wording: Text {
+      job.missing.has(wording)
+        == if line.step is :begin(owner, _) | :perform(owner, _)
+            and owner == name
+            and wording == line.wording() {
+              was_refused
+            } else {
+              before.jobs.get(name) is some(earlier) and earlier.missing.has(wording)
+            }
+    }
+  }
+}
+
 // What the proofs assume of the files, which is only tested.
 spec fn Runner.can_trust(self, loaded: Node?) -> Bool {
   if loaded is some(node) { @cluster.is_restored_by(node) }
@@ -84,6 +100,19 @@ pub fn Runner.run(edit self, line: Line, take loaded: Node?) -> Outcome {
     result.saves.is_empty()
   }
 
+  // Rule 10.
+  claim @has_noted(line, result.was_refused, old self)
+
+  // Rule 10's harm: a job that lacks a step stays open, and the catalog gets nothing from it.
+  claim if line.step is :commit(name)
+      and (old @jobs).get(name) is some(job)
+      and not job.missing.is_empty() {
+    result.was_refused
+      and @jobs.get(name) is some(kept)
+      and identical(kept, job)
+      and every key: Key { @cluster.versions(key) == (old @cluster).versions(key) }
+  }
+
   // Rule 11: each commit is named, in case it can't be saved.
   claim if line.step is :commit(name) and not result.was_refused {
     result.commit is some(commit) and commit.transaction == name
@@ -105,15 +134,27 @@ pub fn Runner.run(edit self, line: Line, take loaded: Node?) -> Outcome {
     none
   }
 
-  if line.step.transaction_built() is some(name) and edit @jobs.get(name) is some(job) {
-    job.note_step(line, was_refused)
-  }
+  prove if (old self).can_trust(old loaded) { @follows(old self) }
+  @note_step(line, was_refused)
 
   spec stepped = @cluster
   saves = @cluster.take_saves()
   prove @cluster.builds_on(stepped)
   prove if stepped.builds_on(old @cluster) { @cluster.builds_on(old @cluster) }
   Outcome { saves, text: "> {line.text}\n{out.text}", was_refused, commit }
+}
+
+fn Runner.note_step(edit self, line: Line, was_refused: Bool) {
+  claim if (old self).is_sound() { @is_sound() }
+  claim every name, job in @jobs {
+    (old @jobs).get(name) is some(earlier) and identical(job.transaction, earlier.transaction)
+  }
+
+  claim @has_noted(line, was_refused, old self)
+
+  :begin(name, _) | :perform(name, _) = line.step else return
+  edit job = @jobs.get(name) else return
+  job.note_step(line, was_refused)
 }
 
 // The end of the transcript.
@@ -129,6 +170,14 @@ fn Runner.carry_out(edit self, step: Step, take loaded: Node?, edit out: Transcr
   claim if (old self).is_sound() {
     every name, job in @jobs {
       job.is_sound(@cluster) or ((old @jobs).get(name) is some(earlier) and identical(job, earlier))
+    }
+  }
+
+  claim every name, job in @jobs {
+    if (old @jobs).get(name) is some(earlier) {
+      identical(job.missing, earlier.missing)
+    } else {
+      job.missing.is_empty()
     }
   }
 

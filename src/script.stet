@@ -33,11 +33,6 @@ pub type Step =
   | commit(transaction: Text)
   | abort(transaction: Text)
 
-// The transaction that this step begins, or that it reads or writes for.
-pub fn Step.transaction_built(self) -> Str? {
-  if self is :begin(name, _) | :perform(name, _) { name } else { none }
-}
-
 pub data Line { text: Text, step: Step }
 
 // Two lines are the same step if they have the same wording.

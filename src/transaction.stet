@@ -367,7 +367,14 @@ pub fn Transaction.scan(edit self, prefix: Prefix, edit cluster: Cluster) -> Dou
   @visit(prefix.nodes, cluster)
   if needs_restart(doubt) { return doubt }
 
-  for node in prefix.nodes { cluster.witness(node, @at) }
+  spec visited = cluster
+  for done, node in prefix.nodes {
+    invariant cluster.has_only_aged(visited) and cluster.has_only_aged(old cluster)
+    invariant every earlier in prefix.nodes[..done] { cluster.has_reached(earlier, @at) }
+
+    cluster.witness(node, @at)
+  }
+
   @reads.add(:prefix(prefix))
   @nodes_read.extend(prefix.nodes)
   doubt
