@@ -36,20 +36,36 @@ spec fn Runner.has_new_limit(self, before: Runner, max_skew: Int) -> Bool {
   }
 }
 
+// A job is owed all that was committed before it began, for as long as it's open.
+spec fn Runner.keeps_what_is_owed(self, before: Runner) -> Bool {
+  every name, job in @jobs {
+    every key: Key {
+      if before.jobs.get(name) is some(earlier) {
+        job.transaction.owed(key) == earlier.transaction.owed(key)
+      } else if before.cluster.is_skew_within_limit() {
+        job.transaction.owed(key) == before.cluster.versions(key)
+      }
+    }
+  }
+}
+
 // A step is missing from its job from when it's refused until it succeeds, and only then.
 spec fn Runner.has_noted(self, line: Line, was_refused: Bool, before: Runner) -> Bool {
   every name, job in @jobs {
+    is_for_job = line.step is :begin(owner, _) | :perform(owner, _) and owner == name
     every wording: Text {
       job.missing.has(wording)
-        == if line.step is :begin(owner, _) | :perform(owner, _)
-            and owner == name
-            and wording == line.wording() {
-              was_refused
-            } else {
-              before.jobs.get(name) is some(earlier) and earlier.missing.has(wording)
-            }
+        == if is_for_job and wording == line.wording() {
+          was_refused
+        } else {
+          before.jobs.get(name) is some(earlier) and earlier.missing.has(wording)
+        }
     }
   }
+}
+
+spec fn Runner.is_incomplete_commit(self, step: Step) -> Bool {
+  step is :commit(name) and @jobs.get(name) is some(job) and not job.missing.is_empty()
 }
 
 // What the proofs assume of the files, which is only tested.
@@ -76,16 +92,8 @@ pub fn Runner.run(edit self, line: Line, take loaded: Node?) -> Outcome {
   // Rule 3: no node is left with a timestamp above its ceiling.
   claim every _, node in @cluster.nodes { node.latest <= node.ceiling }
 
-  // Rule 1: a job is owed all that was committed before it began, for as long as it's open.
-  claim every name, job in @jobs {
-    every key: Key {
-      if (old @jobs).get(name) is some(earlier) {
-        job.transaction.owed(key) == earlier.transaction.owed(key)
-      } else if (old @cluster).is_skew_within_limit() {
-        job.transaction.owed(key) == (old @cluster).versions(key)
-      }
-    }
-  }
+  // Rule 1.
+  claim @keeps_what_is_owed(old self)
 
   // Rule 8: a `limit` is never refused, and each job stays open, with only its limit changed.
   claim if line.step is :limit(max_skew) {
@@ -104,12 +112,9 @@ pub fn Runner.run(edit self, line: Line, take loaded: Node?) -> Outcome {
   claim @has_noted(line, result.was_refused, old self)
 
   // Rule 10's harm: a job that lacks a step stays open, and the catalog gets nothing from it.
-  claim if line.step is :commit(name)
-      and (old @jobs).get(name) is some(job)
-      and not job.missing.is_empty() {
+  claim if (old self).is_incomplete_commit(line.step) {
     result.was_refused
-      and @jobs.get(name) is some(kept)
-      and identical(kept, job)
+      and identical(@jobs, old @jobs)
       and every key: Key { @cluster.versions(key) == (old @cluster).versions(key) }
   }
 
@@ -151,6 +156,7 @@ fn Runner.note_step(edit self, line: Line, was_refused: Bool) {
   }
 
   claim @has_noted(line, was_refused, old self)
+  claim if line.step is :commit(_) | :limit(_) { identical(self, old self) }
 
   :begin(name, _) | :perform(name, _) = line.step else return
   edit job = @jobs.get(name) else return
@@ -173,6 +179,12 @@ fn Runner.carry_out(edit self, step: Step, take loaded: Node?, edit out: Transcr
     }
   }
 
+  claim if step is :limit(_) and (old @cluster).has_nothing_to_save() {
+    @cluster.has_nothing_to_save()
+  }
+
+  claim if (old self).is_incomplete_commit(step) { fails and identical(self, old self) }
+  claim @keeps_what_is_owed(old self)
   claim every name, job in @jobs {
     if (old @jobs).get(name) is some(earlier) {
       identical(job.missing, earlier.missing)
