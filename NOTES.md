@@ -1,24 +1,21 @@
 # Notes
 
 ## Rules that must always hold
-1. While skew stays within the limit, my transaction sees every commit that was acknowledged before
-   it began, in a scan as in a `get`.
+1. If skew was within the limit when my transaction began, it sees every commit that was acknowledged
+   before then, in a scan as in a `get`. No later `limit` step hides one, even if the new limit is OVER.
 2. My transaction's timestamp advances without a restart only if all its earlier reads are unchanged.
 3. A node's timestamps never go backward, even after a kill.
-4. What I read is one moment of the catalog: no later commit slips in beneath it, and my commit
-   never overwrites a change that I should have seen.
+4. What I read is one moment of the catalog. Unless my transaction restarts, no entry appears, vanishes
+   or changes at a key that I've read or under a prefix that I've scanned, except by my own writes. No
+   later commit slips in beneath my reads, and my commit never overwrites a change that I should have
+   seen.
 5. An acknowledged commit is never lost, and any commit is on all of its nodes or on none.
-6. Unless my transaction restarts, no entry appears, vanishes or changes under a prefix that I've
-   scanned, except by my own writes.
-7. When my `clear` commits, nothing is left under its prefix except what I wrote after it.
-8. A `limit` step itself never advances, restarts or aborts my transaction.
-9. A `limit` step changes nothing in the store's files, so my next run starts with the store's own
-   limit.
-10. My transaction never commits while one of its refused steps is missing.
-11. If saving my commit fails, I'm told that it may still take effect.
-12. `init` never leaves out a node that has records in the folder.
-13. If my transaction began with skew within the limit, a lower `limit` never hides a commit that was
-    acknowledged before then, even if the new limit is OVER.
+6. When my `clear` commits, nothing is left under its prefix except what I wrote after it.
+7. A `limit` step itself never advances, restarts or aborts my transaction. It changes nothing in the
+   store's files, so my next run starts with the store's own limit.
+8. My transaction never commits while one of its refused steps is missing.
+9. If saving my commit fails, I'm told that it may still take effect.
+10. `init` never leaves out a node that has records in the folder.
 
 ## Other rules that a user would notice
 Clocks and nodes:

@@ -77,7 +77,7 @@ pub fn Audit.check(edit self, step: Str, transcript: Str) {
     ["limit", ms] => {
       @max_skew = ms.to_int() else panic("{step}")
 
-      // Rule 8: it only shows windows, and each starts where its reader already was.
+      // Rule 7: it only shows windows, and each starts where its reader already was.
       expect lines[0].starts_with("clocks: ")
       for line in lines[1..] {
         (name, some(_)) = line.cut_text("'s window: ") else panic("it isn't a window: {line}")
@@ -250,7 +250,7 @@ fn Audit.last_value(self, key: Str, own: Map<Text, Text?>) -> Text? {
 
 // Works out the writes as if the whole transaction ran alone, after all that has been acknowledged.
 fn Audit.commit(edit self, reader: Reader) {
-  // Rule 10.
+  // Rule 8.
   expect reader.refused.all(((step, done)) => reader.steps[done..].has(step))
 
   var values = Map<Text, Text?>()
@@ -263,7 +263,7 @@ fn Audit.commit(edit self, reader: Reader) {
       } else {
         more
       }
-      // Rule 7.
+      // Rule 6.
       ["clear", _, prefix] => for key in @writes.map(write => write.key) + values.keys() {
         if covers(prefix, key) and @last_value(key, values) is not none { values[key] = none }
       }
@@ -280,7 +280,7 @@ fn Audit.commit(edit self, reader: Reader) {
         or (read_at == reader.at and reader.seen.any(((seen, _)) => seen == key))
     }
 
-    // Rule 6.
+    // Rule 4.
     for prefix, scanned_at in @scanned_through {
       if covers(prefix, key) {
         expect scanned_at < reader.at or (scanned_at == reader.at and reader.scanned.has(prefix))

@@ -25,13 +25,13 @@ pub spec fn Job.is_sound(self, cluster: Cluster) -> Bool {
   @transaction.is_sound(cluster) and has_run(@transaction, @operations, cluster)
 }
 
-// Rule 8: nothing but its limit has changed.
+// Rule 7: nothing but its limit has changed.
 pub spec fn Job.has_new_limit(self, before: Job, max_skew: Int) -> Bool {
   @transaction.has_new_limit(before.transaction, max_skew)
     and identical(self, Job { ..before, transaction: @transaction })
 }
 
-// Rules 4 and 6: its reads still stand, whatever other jobs commit and whichever nodes are killed.
+// Rule 4: its reads still stand, whatever other jobs commit and whichever nodes are killed.
 pub proof fn stays_sound(job: Job, before: Cluster, after: Cluster) {
   about job.is_sound(before), after.builds_on(before)
 
@@ -129,7 +129,7 @@ pub fn Job.commit(edit self, edit cluster: Cluster, edit out: Transcript) {
     serial.has_committed(old @operations, @transaction.at, old cluster, cluster)
   }
 
-  // Rule 7.
+  // Rule 6.
   claim if succeeds and (old self).is_sound(old cluster) {
     every key: Key {
       if serial.is_cleared(old @operations, key) {
@@ -142,7 +142,7 @@ pub fn Job.commit(edit self, edit cluster: Cluster, edit out: Transcript) {
     identical(self, old self) and not (@missing.is_empty() and @transaction.can_commit(cluster))
   }
 
-  // Rule 10.
+  // Rule 8.
   claim if not (old @missing).is_empty() {
     fails StepMissing(_) and identical(self, old self) and identical(cluster, old cluster)
   }

@@ -59,7 +59,7 @@ fn run_line(line: script.Line, edit runner: Runner, edit opened: store.Store) ->
       and identical(saves, outcome.saves[..])
   }
 
-  // Rule 11.
+  // Rule 9.
   claim if store.Store.save failed _
       and last Runner.run returned outcome
       and outcome.commit is some(commit) {

@@ -95,30 +95,30 @@ pub fn Runner.run(edit self, line: Line, take loaded: Node?) -> Outcome {
   // Rule 1.
   claim @keeps_what_is_owed(old self)
 
-  // Rule 8: a `limit` is never refused, and each job stays open, with only its limit changed.
+  // Rule 7: a `limit` is never refused, and each job stays open, with only its limit changed.
   claim if line.step is :limit(max_skew) {
     not result.was_refused and @has_new_limit(old self, max_skew)
   } else {
     @cluster.max_skew == old @cluster.max_skew
   }
 
-  // Rule 9: no step leaves anything to be saved by the next, and a `limit` adds nothing.
+  // Rule 7: no step leaves anything to be saved by the next, and a `limit` adds nothing.
   claim @cluster.has_nothing_to_save()
   claim if line.step is :limit(_) and (old @cluster).has_nothing_to_save() {
     result.saves.is_empty()
   }
 
-  // Rule 10.
+  // Rule 8.
   claim @has_noted(line, result.was_refused, old self)
 
-  // Rule 10's harm: a job that lacks a step stays open, and the catalog gets nothing from it.
+  // Rule 8's harm: a job that lacks a step stays open, and the catalog gets nothing from it.
   claim if (old self).is_incomplete_commit(line.step) {
     result.was_refused
       and identical(@jobs, old @jobs)
       and every key: Key { @cluster.versions(key) == (old @cluster).versions(key) }
   }
 
-  // Rule 11: each commit is named, in case it can't be saved.
+  // Rule 9: each commit is named, in case it can't be saved.
   claim if line.step is :commit(name) and not result.was_refused {
     result.commit is some(commit) and commit.transaction == name
   } else {

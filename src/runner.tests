@@ -18,7 +18,7 @@ fn audited_run(seed: u64, has_wild_clocks: Bool) -> Text {
     for save in outcome.saves { logs[save.node].push(save.record) }
     audit.check(line.text, outcome.text)
     expect outcome.text == model.predict(line.text)
-    if line.step is :limit(_) { expect outcome.saves.is_empty() }  // Rule 9.
+    if line.step is :limit(_) { expect outcome.saves.is_empty() }  // Rule 7.
     if outcome.was_refused
         and not ["is missing", "already open"].any(words => outcome.text.contains(words)) {
       expect runner.cluster.nodes.size < 3

@@ -78,7 +78,7 @@ pub fn create(folder: Path, layout: Layout) {
   io.save("{folder}/layout.json", json.encode(layout) + "\n")
 }
 
-// Rule 12. The folder has logs already if its layout was lost, or an earlier `init` was
+// Rule 10. The folder has logs already if its layout was lost, or an earlier `init` was
 // interrupted.
 fn check_none_left_out(folder: Path, named: [Text]) {
   // A log that can't be looked at may be there.
@@ -154,7 +154,7 @@ pub fn Store.save_counts(self) {
 // Starts every node from its log, and finishes a commit that a crash left on only some of its
 // nodes. Commits are saved one at a time, so such a commit ends any log that has it.
 pub fn Store.recover(edit self) -> Cluster {
-  // Rule 9: it leaves nothing for the run's first step to save.
+  // Rule 7: it leaves nothing for the run's first step to save.
   claim if succeeds { result.has_nothing_to_save() }
 
   var nodes = List<Node>(), last_commits = List<Commit>(), finished = Map<Text, Timestamp>()

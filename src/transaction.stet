@@ -132,7 +132,7 @@ pub spec fn Transaction.continues(
     and if before.is_sound(was) { @is_sound(cluster) }
 }
 
-// Rule 8: it differs from `before` only in its limit, so it has neither advanced nor restarted.
+// Rule 7: it differs from `before` only in its limit, so it has neither advanced nor restarted.
 pub spec fn Transaction.has_new_limit(self, before: Transaction, max_skew: Int) -> Bool {
   @limit.wall == before.first.wall + max_skew
     and @limit == end_of(@limit.wall)
@@ -183,7 +183,7 @@ pub spec fn Transaction.is_sound(self, cluster: Cluster) -> Bool {
     }
   }
 
-  // Rules 4 and 6: no node can commit beneath one of its reads.
+  // Rule 4: no node can commit beneath one of its reads.
   sees_owed and every key: Key {
     if @has_read(key) { cluster.has_reached(key.node, @at) }
   }
@@ -331,7 +331,7 @@ pub fn Transaction.scan(edit self, prefix: Prefix, edit cluster: Cluster) -> Dou
     }
   }
 
-  // Rules 2 and 6.
+  // Rules 2 and 4.
   claim @has_only_advanced(old self, old cluster)
   claim every key: Key {
     @has_read(key)
