@@ -1,4 +1,5 @@
-// These tests run the real main on a simulated machine.
+// The tests of the command line, and the helpers that the tests in end_to_end/ share. They all run
+// the real main on a simulated machine.
 import random
 import server/scenarios {
   CommandResult, check_all_or_nothing, check_concurrent, main_host, power_loss, read_file_bytes,
@@ -7,115 +8,54 @@ import server/scenarios {
 import ./model { Model }
 
 // Runs a test's commands on a machine that has an empty store, db.
-fn with_store(scene: fn()) {
+pub fn with_store(scene: fn()) {
   scenarios.run(main, autostart: false, () => {
     expect run_command("init db a b c --max-skew 10") == CommandResult {}
     scene()
   })
 }
 
-fn store_failure(message: Str) -> CommandResult {
+// Runs a script whose steps are separated by semicolons.
+pub fn run_steps(steps: Str) -> CommandResult {
+  run_command("run db", input: steps.replace(";", "\n"))
+}
+
+pub fn store_failure(message: Str) -> CommandResult {
   CommandResult { exit_code: 3, stderr: "doubt: {message}\n" }
 }
 
-test "a store is made once, and starts empty" with scenarios {
+pub fn log_files(node: Str) -> List<Text> {
+  ["0", "1"].map(number => "db/nodes/{node}/log.{number}")
+}
+
+// Runs a random script, and expects the transcript and the exit code that the model predicts.
+pub fn check_random_run(
+  step_count: Int,
+  has_wild_clocks: Bool,
+  edit model: Model,
+  edit rng: random.Rng,
+) {
+  var steps = "", stdout = ""
+  for _ in 0..step_count {
+    step = model.random_step(edit rng, has_wild_clocks)
+    steps += "{step};"
+    stdout += model.predict(step)
+  }
+
+  stdout += model.finish()
+  exit_code = if stdout.contains("refused") { 1 } else { 0 }
+  expect run_steps(steps) == CommandResult { exit_code, stdout }
+}
+
+test "a script with a mistake isn't run at all" with scenarios {
   with_store(() => {
+    expect run_steps("begin t at a; put t a/x v; commit t; kill z")
+      == CommandResult { exit_code: 2, stderr: "doubt: line 4: there's no node called z\n" }
+    expect run_command("run db", input: [0xff])
+      == CommandResult { exit_code: 2, stderr: "doubt: the script isn't UTF-8\n" }
+    expect run_command("run db gone")
+      == CommandResult { exit_code: 2, stderr: "doubt: \"gone\": no such file or folder\n" }
     expect run_command("show db") == CommandResult {}
-    expect run_command("init db z --max-skew 1") == store_failure("there's a store there already")
-  })
-}
-
-test "a layout that makes no sense is refused" with scenarios {
-  with_store(() => {
-    for rest in [
-      "a", "--max-skew 1", "a a --max-skew 1", "A --max-skew 1", ".. --max-skew 1",
-      "a --max-skew -1",
-    ] {
-      expect run_command("init new {rest}").exit_code == 2
-    }
-  })
-}
-
-test "whatever fails, a store is made whole or not at all" with scenarios {
-  with_store(() => check_all_or_nothing("init new a b --max-skew 1", reads: ["show new"]))
-}
-
-test "wherever init is interrupted, it can be repeated with other names" with scenarios {
-  with_store(() => {
-    _ = simulate(() => run_command("init new a b --max-skew 1"))
-    expected = if read_file_bytes("new/layout.json") is none {
-      CommandResult {}
-    } else {
-      store_failure("there's a store there already")
-    }
-
-    expect run_command("init new c --max-skew 1") == expected
-    expect run_command("show new") == CommandResult {}
-  })
-}
-
-test "a node whose log is gone isn't taken for an empty one" with scenarios {
-  with_store(() => {
-    for file in log_files("b") { remove_file(file) }
-    for _ in 0..2 {
-      expect run_command("show db")
-        == store_failure("node b: log: the journal can't be read (missing): missing")
-    }
-  })
-}
-
-test "a damaged layout is reported" with scenarios {
-  with_store(() => {
-    write_file("db/layout.json", `{"max_skew":-1,"nodes":["a"]}`)
-    expect run_command("show db")
-      == store_failure(`layout.json is damaged: "max_skew": must be 0 to 1000000000000000000`)
-  })
-}
-
-test "damaged counts are reported" with scenarios {
-  with_store(() => {
-    write_file("db/counts.json", `{}`)
-    expect run_command("show db") == store_failure(`counts.json is damaged: "records": is needed`)
-  })
-}
-
-// Runs a script whose steps are separated by semicolons.
-fn run_steps(steps: Str) -> CommandResult { run_command("run db", input: steps.replace(";", "\n")) }
-
-test "init after a lost layout doesn't hide a node whose name is mistyped" with scenarios {
-  with_store(() => {
-    expect run_steps("begin w at b; put w b/x one; commit w").exit_code == 0
-    remove_file("db/layout.json")
-    expect run_command("init db a d c --max-skew 10")
-      == store_failure("init would leave out nodes that have records here: b")
-    expect run_command("init db a b c --max-skew 10") == CommandResult {}
-    expect run_command("show db").stdout.lines() == [`b/x = "one" (version 1000.1)`]
-  })
-}
-
-test "a commit is there in the next run, even for a reader with a slow clock" with scenarios {
-  with_store(() => {
-    expect run_steps("tick 50; begin w at a; put w b/x one; put w a/x two; commit w").exit_code == 0
-    second = run_steps("drift c -10; begin r at c; get r b/x; delete r a/x; commit r")
-    expect second.stdout.contains("r advances from 1040.0 to 1050.1: no earlier reads")
-    expect run_command("show db").stdout.lines() == [
-      `a/x = "two" (version 1050.1)`,
-      `a/x = nothing (version 1050.1001)`,
-      `b/x = "one" (version 1050.1)`,
-    ]
-  })
-}
-
-fn log_files(node: Str) -> List<Text> { ["0", "1"].map(number => "db/nodes/{node}/log.{number}") }
-
-test "a node whose log was emptied isn't taken for a new one" with scenarios {
-  with_store(() => {
-    expect run_steps("begin w at a; put w a/x one; commit w").exit_code == 0
-    for file in log_files("a") { write_file(file, "") }
-    for command in ["show db", "run db", "show db"] {
-      expect run_command(command)
-        == store_failure("node a: its log was cut short, to 0 of its 2 records")
-    }
   })
 }
 
@@ -140,6 +80,19 @@ test "help that can't be printed exits with 3, however it's asked for" with scen
     process = start_command(arguments)
     process.close_output()
     expect process.wait_for_exit(1m) == 3
+  })
+}
+
+test "a commit is there in the next run, even for a reader with a slow clock" with scenarios {
+  with_store(() => {
+    expect run_steps("tick 50; begin w at a; put w b/x one; put w a/x two; commit w").exit_code == 0
+    second = run_steps("drift c -10; begin r at c; get r b/x; delete r a/x; commit r")
+    expect second.stdout.contains("r advances from 1040.0 to 1050.1: no earlier reads")
+    expect run_command("show db").stdout.lines() == [
+      `a/x = "two" (version 1050.1)`,
+      `a/x = nothing (version 1050.1001)`,
+      `b/x = "one" (version 1050.1)`,
+    ]
   })
 }
 
@@ -398,36 +351,6 @@ test "a step that can't be done is refused, and the script goes on" with scenari
   })
 }
 
-test "a script with a mistake isn't run at all" with scenarios {
-  with_store(() => {
-    expect run_steps("begin t at a; put t a/x v; commit t; kill z")
-      == CommandResult { exit_code: 2, stderr: "doubt: line 4: there's no node called z\n" }
-    expect run_command("run db", input: [0xff])
-      == CommandResult { exit_code: 2, stderr: "doubt: the script isn't UTF-8\n" }
-    expect run_command("run db gone")
-      == CommandResult { exit_code: 2, stderr: "doubt: \"gone\": no such file or folder\n" }
-    expect run_command("show db") == CommandResult {}
-  })
-}
-
-fn check_random_run(
-  step_count: Int,
-  has_wild_clocks: Bool,
-  edit model: Model,
-  edit rng: random.Rng,
-) {
-  var steps = "", stdout = ""
-  for _ in 0..step_count {
-    step = model.random_step(edit rng, has_wild_clocks)
-    steps += "{step};"
-    stdout += model.predict(step)
-  }
-
-  stdout += model.finish()
-  exit_code = if stdout.contains("refused") { 1 } else { 0 }
-  expect run_steps(steps) == CommandResult { exit_code, stdout }
-}
-
 test "random scripts match the model on a store's files, from one run to the next" (
   seed: u64,
   max_skew: u8,
@@ -440,125 +363,6 @@ test "random scripts match the model on a store's files, from one run to the nex
       check_random_run(80, has_wild_clocks, edit model, edit rng)
       power_loss()
       expect run_command("show db") == CommandResult { stdout: model.listing() }
-    }
-  })
-}
-
-// Drops a file's end, or turns it to zeros.
-fn cut_short(file: Str, edit rng: random.Rng) {
-  var contents = read_file_bytes(file) else panic("there's no {file}")
-  size = contents.size
-  last_used = contents.find_last_where(byte => byte != 0) else panic("{file} is blank")
-  contents.truncate(max(0, last_used - rng.below([60, last_used + 1][rng.below(2)])))
-  if rng.below(2) == 0 { contents.grow_to(size, 0) }
-  write_file(file, contents)
-}
-
-test "wherever a log is cut short, the store is refused or has lost nothing" (seed: u64)
-    with scenarios {
-  with_store(() => {
-    var rng = random.new(seed), model = Model(["a", "b", "c"], 10)
-    for _ in 0..2 { check_random_run(40, false, edit model, edit rng) }
-    node = ["a", "b", "c"][rng.below(3)]
-    cut_short(log_files(node)[0], edit rng)  // The other file is a spare until there's a crash.
-
-    shown = run_command("show db")
-    if shown.exit_code == 0 {
-      step = "begin t at {node}"
-      expect shown.stdout == model.listing()
-      expect run_steps(step).stdout == model.predict(step) + model.finish()
-    } else {
-      expect shown.exit_code == 3 and shown.stdout == "" and shown.stderr.contains("node {node}: ")
-    }
-  })
-}
-
-// The timestamp in the line that starts with these words, if the transcript got that far.
-fn timestamp_after(words: Str, transcript: Str) -> (Int, Int)? {
-  (line, some(_)) = (try transcript.cut_text("  {words} ").1).cut('\n') else return none
-  (wall, count) = line.cut('.')
-  (try wall.to_int(), try (try count).to_int())
-}
-
-test "whatever fails, commits are whole, acknowledged ones last, and timestamps rise"
-    with scenarios {
-  with_store(() => {
-    first = simulate(
-      () => run_steps(
-        "drift c 9; begin one at c; put one a/x one; put one b/x one; commit one;"
-          + "begin two at b; put two b/x two; put two c/x two; commit two"
-      )
-    ).stdout
-
-    // The first look repairs the store, and what it shows has to last too.
-    shown = run_command("show db")
-    expect shown.exit_code == 0
-    power_loss()
-    expect run_command("show db").stdout == shown.stdout
-
-    second = run_steps("drift b -900; drift c -900; begin one at c; begin two at b").stdout
-    for name in ["one", "two"] {
-      copies = shown.stdout.count(name)
-      expect if first.contains("{name} commits") { copies == 2 } else { copies is 0 | 2 }
-
-      resumed = timestamp_after("{name} begins at", second) else panic("it didn't begin: {second}")
-      for event in ["begins", "commits"] {
-        if timestamp_after("{name} {event} at", first) is some(earlier) { expect earlier < resumed }
-      }
-    }
-  })
-}
-
-fn doubt_line(name: Str, at: Str) -> Text {
-  "doubt: {name}'s commit at {at} may still take effect: check with show before repeating it\n"
-}
-
-test "a commit that can't be saved on its second node is said to be in doubt" with scenarios {
-  with_store(() => {
-    expect run_steps("begin w at b; put w b/large {"v".repeat(200_000)}; commit w").exit_code == 0
-    main_host().edit_disk(disk => { disk.max_file_size = 300_000 })
-    value = "v".repeat(60_000)
-    result = run_steps("begin t at a; append t a/x {value}; append t b/x {value}; commit t")
-    expect result.exit_code == 3 and not result.stdout.contains("commit t")
-    expect result.stderr
-      == "doubt: node b: it can't be saved now: too_large\n" + doubt_line("t", "1000.1001")
-
-    main_host().edit_disk(disk => { disk.max_file_size = 1_000_000 })
-    expect run_command("show db").stdout.count("(version 1000.1001)") == 2
-  })
-}
-
-test "wherever the disk fails, just a commit that was being saved is said to be in doubt"
-    with scenarios {
-  with_store(() => {
-    // The second commit restarts, the third saves a ceiling first, and the last has no writes.
-    steps = "tick 0; begin one at c; begin two at b; append two b/x two; put one a/x one; put one b/x one;"
-      + "commit one; commit two; begin late at a; put late b/y v; put late c/y v; tick 5; commit late;"
-      + "begin empty at a; clear empty b/z; tick 5; commit empty"
-    var model = Model(["a", "b", "c"], 10)
-    predicted = steps.split(';').map(step => model.predict(step.trim()))
-
-    failing_changes = [each(0..=80)] + List.filled(each(0, 3), 0)
-    main_host().edit_disk(disk => { disk.failing_changes = failing_changes })
-    result = run_steps(steps)
-    main_host().edit_disk(disk => { disk.failing_changes = [] })
-    if failing_changes[0] == 80 { expect result.exit_code == 0 }  // So every change was tried.
-
-    unprinted = predicted.get(result.stdout.count("> ")) else ""
-    if (unprinted.lines().last() else "").words().list()[..] is [name, "commits", _, at] {
-      expect result.exit_code == 3 and result.stderr.ends_with(doubt_line(name, at))
-      expect result.stderr.contains("doubt: node ")
-    } else {
-      expect not result.stderr.contains("may still take effect")
-    }
-
-    // The harm: a version that the user has heard nothing of.
-    shown = run_command("show db")
-    expect shown.exit_code == 0
-    for line in shown.stdout.lines() {
-      at = (line.cut_text("(version ").1 else panic("{line}")).trim_suffix(")")
-      expect result.stdout.contains("commits at {at}\n")
-        or result.stderr.contains("commit at {at} ")
     }
   })
 }
