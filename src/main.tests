@@ -1,15 +1,15 @@
 // The tests of the command line, and the helpers that the tests in end_to_end/ share. They all run
 // the real main on a simulated machine.
 import random
-import server/scenarios {
-  CommandResult, check_all_or_nothing, check_concurrent, main_host, power_loss, read_file_bytes,
-  remove_file, run_command, start_command, write_file,
-}
+import server/scenarios { CommandResult, run_command, start_command }
 import ./model { Model }
+
+// Runs a test's commands on a machine that has no store yet.
+pub fn with_machine(scene: fn()) { scenarios.run(main, autostart: false, scene) }
 
 // Runs a test's commands on a machine that has an empty store, db.
 pub fn with_store(scene: fn()) {
-  scenarios.run(main, autostart: false, () => {
+  with_machine(() => {
     expect run_command("init db a b c --max-skew 10") == CommandResult {}
     scene()
   })
@@ -47,6 +47,14 @@ pub fn check_random_run(
   expect run_steps(steps) == CommandResult { exit_code, stdout }
 }
 
+// Runs the steps that a transcript echoes, and expects that transcript of the program and the
+// model.
+pub fn expect_transcript(edit model: Model, transcript: Str, exit_code: u8 = 0) {
+  steps = transcript.lines().filter_map(line => line.strip_prefix("> "))
+  expect run_steps(steps.join(";")) == CommandResult { exit_code, stdout: "{transcript}\n" }
+  expect steps.map(step => model.predict(step)).join("") + model.finish() == "{transcript}\n"
+}
+
 test "a script with a mistake isn't run at all" with scenarios {
   with_store(() => {
     expect run_steps("begin t at a; put t a/x v; commit t; kill z")
@@ -81,310 +89,6 @@ test "help that can't be printed exits with 3, however it's asked for" with scen
     process.close_output()
     expect process.wait_for_exit(1m) == 3
   })
-}
-
-test "a commit is there in the next run, even for a reader with a slow clock" with scenarios {
-  with_store(() => {
-    expect run_steps("tick 50; begin w at a; put w b/x one; put w a/x two; commit w").exit_code == 0
-    second = run_steps("drift c -10; begin r at c; get r b/x; delete r a/x; commit r")
-    expect second.stdout.contains("r advances from 1040.0 to 1050.1: no earlier reads")
-    expect run_command("show db").stdout.lines() == [
-      `a/x = "two" (version 1050.1)`,
-      `a/x = nothing (version 1050.1001)`,
-      `b/x = "one" (version 1050.1)`,
-    ]
-  })
-}
-
-test "a killed node loses its open transactions, and its timestamps go on rising" with scenarios {
-  with_store(() => {
-    expect run_steps("begin t at a; kill a; drift a -500; start a; begin t at a") == CommandResult {
-      stdout: """
-        > begin t at a
-          t begins at 1000.0
-          window: a none, b (1000.0, 1010.*], c (1000.0, 1010.*]
-        > kill a
-          a is down
-          t began there, and is aborted
-        > drift a -500
-          clocks: a 500, b 1000, c 1000; skew 500, OVER the limit of 10
-        > start a
-          a is up, and its timestamps resume above 1000.1000
-        > begin t at a
-          t begins at 1000.1001
-          warning: skew is over the limit, so t may miss earlier commits
-          window: a none, b (1000.1001, 1010.*], c (1000.1001, 1010.*]
-        t was left open, and is aborted
-
-        """,
-    }
-  })
-}
-
-test "a node that's started again has its entries, from this run and earlier ones" with scenarios {
-  with_store(() => {
-    expect run_steps("begin w at b; put w a/x old; put w a/y old; commit w").exit_code == 0
-    result = run_steps(
-      "tick 5; begin w at b; delete w a/y; put w a/z new; commit w; kill a; start a;"
-        + "begin r at a; get r a/x; get r a/y; get r a/z"
-    )
-    expect result.stdout.lines().filter(line => line.contains(" = ")) == [
-      `  a/x = "old" (version 1000.1)`,
-      `  a/y = nothing (version 1005.1)`,
-      `  a/z = "new" (version 1005.1)`,
-    ]
-  })
-}
-
-test "a transaction outlives a node that it visited, and a refused step can be given again"
-    with scenarios {
-  with_store(() => {
-    result = run_steps(
-      "begin t at a; append t b/x one; kill b; append t b/y two; commit t;"
-        + "start b; append t b/y two; kill b; commit t; start b; commit t"
-    )
-    expect result.stdout.contains("> kill b\n  b is down\n> append")
-    expect result.exit_code == 1 and result.stdout.count("refused: b is down") == 2
-    expect run_command("show db").stdout.lines()
-      == [`b/x = "one" (version 1000.1001)`, `b/y = "two" (version 1000.1001)`]
-  })
-}
-
-test "a transaction doesn't commit without a step that was refused" with scenarios {
-  with_store(() => {
-    expect run_steps("begin w at a; put w b/sea/1 x; commit w").exit_code == 0
-    (steps, missing) = each(
-      ("kill b; begin t at a; clear t b/sea/; put t a/sea retired", "clear t b/sea/"),
-      ("begin t at a; put t a/sea abandoned; begin t at a", "begin t at a"),
-    )
-    expect run_steps("{steps}; commit t").stdout
-      .contains("> commit t\n  refused: t is missing a step: {missing}\n")
-    expect run_command("show db").stdout.lines() == [`b/sea/1 = "x" (version 1000.1)`]
-  })
-}
-
-test "a commit names the earliest step that's still missing, as it was first echoed"
-    with scenarios {
-  with_store(() => {
-    result = run_steps(
-      "begin t at a; get t b/x; kill b; get  t b/x; append t b/y one  two; get t  b/x; commit t;"
-        + "start b; get t b/x; kill b; get t b/x; commit t;"
-        + "start b; append t b/y one two; commit t; put t b/x v; get t b/x; commit t"
-    )
-    expect result.stdout.lines().filter_map(line => line.cut_text("t is missing a step: ").1)
-      == ["get  t b/x", "append t b/y one  two", "get t b/x"]
-    expect result.stdout.contains("t commits at")
-  })
-}
-
-test "skew that's exactly the limit is within it" with scenarios {
-  with_store(() => {
-    expect run_steps("drift b 10; drift b 1").stdout.lines() == [
-      "> drift b 10",
-      "  clocks: a 1000, b 1010, c 1000; skew 10, within the limit of 10",
-      "> drift b 1",
-      "  clocks: a 1000, b 1011, c 1000; skew 11, OVER the limit of 10",
-    ]
-  })
-}
-
-test "a limit needs no node up, and later steps go by it" with scenarios {
-  with_store(() => {
-    result = run_steps("kill a; kill b; kill c; limit 3; drift b 4; start a; begin t at a")
-    expect result.exit_code == 0
-      and result.stdout.lines()[6..] == [
-        "> limit 3",
-        "  clocks: a 1000, b 1000, c 1000; skew 0, within the limit of 3",
-        "> drift b 4",
-        "  clocks: a 1000, b 1004, c 1000; skew 4, OVER the limit of 3",
-        "> start a",
-        "  a is up, and its timestamps resume above 0.0",
-        "> begin t at a",
-        "  t begins at 1000.0",
-        "  warning: skew is over the limit, so t may miss earlier commits",
-        "  window: a none, b (1000.0, 1003.*], c (1000.0, 1003.*]",
-        "t was left open, and is aborted",
-      ]
-  })
-}
-
-// The lines that the last of these steps prints.
-fn last_step_says(steps: Str) -> List<Text> {
-  result = run_steps(steps)
-  expect result.exit_code == 0
-  last_step = result.stdout.split_text("\n> ").last() else panic("nothing was printed")
-  last_step.lines().filter_map(line => line.strip_prefix("  ")).map(line => Text(line))
-}
-
-// b commits at 1008.1, j begins at 1000.0, and then the clocks agree.
-const owed_commit =
-  "drift b 8; begin w at b; put w b/x ready; commit w; begin j at a; drift a 8; drift c 8"
-
-test "a lower limit doesn't hide a commit that was acknowledged before a transaction began"
-    with scenarios {
-  with_store(() => {
-    read = each("get j b/x", "scan j */", "clear j b/", "append j b/x more")
-    expect last_step_says("{owed_commit}; {each("limit 2", "limit 50; limit 0")}; {read}")
-      .has(`b/x = "ready" (version 1008.1)`)
-  })
-}
-
-test "a window stays open only on the node that's owed, and only as far as its commit"
-    with scenarios {
-  with_store(() => {
-    expect last_step_says("{owed_commit}; begin w at b; put w b/y later; commit w; limit 2") == [
-      "clocks: a 1008, b 1008, c 1008; skew 0, within the limit of 2",
-      "j's window: a none, b (1000.0, 1008.1], c (1000.0, 1002.*]",
-    ]
-  })
-}
-
-test "a version beyond the commit that's owed is past the new limit" with scenarios {
-  with_store(() => {
-    steps = "{owed_commit}; begin w at b; put w b/x later; commit w; limit 2; get j b/x"
-    expect last_step_says(steps)[1..] == [
-      "version 1008.1 of b/x is in doubt: it's inside (1000.0, 1008.1]",
-      "j advances from 1000.0 to 1008.1: no earlier reads",
-      "version 1008.3 of b/x is ignored: it's past the skew limit, 1002.*",
-      `b/x = "ready" (version 1008.1)`,
-      "window: a none, b none, c none",
-    ]
-  })
-}
-
-test "a commit is still owed if its node was down at the begin, or the new limit is OVER"
-    with scenarios {
-  with_store(() => {
-    rest = each("begin j at a; limit 2", "kill b; begin j at a; limit 2; start b")
-    expect last_step_says("drift b 8; begin w at b; put w b/x ready; commit w; {rest}; get j b/x")
-      .has(`b/x = "ready" (version 1008.1)`)
-  })
-}
-
-test "a commit from an earlier run is owed too" with scenarios {
-  with_store(() => {
-    expect run_steps("tick 8; begin w at b; put w b/x ready; commit w").exit_code == 0
-    expect last_step_says("drift a -8; begin j at a; drift a 8; limit 0; get j b/x")
-      .has(`b/x = "ready" (version 1008.1)`)
-  })
-}
-
-test "a window narrows in full if no commit is owed beyond it" with scenarios {
-  with_store(() => {
-    steps = each(
-      "drift b 8; begin j at a",
-      "drift b 8; begin j at a; begin w at b; put w b/x later; commit w",
-      "drift b 8; begin w at b; put w b/x ready; commit w; limit 7; begin j at a",  // It's warned.
-    )
-    expect last_step_says("{steps}; limit 2")[1..]
-      == ["j's window: a none, b (1000.0, 1002.*], c (1000.0, 1002.*]"]
-  })
-}
-
-test "a new limit counts from the first timestamp, even after an advance or a restart"
-    with scenarios {
-  with_store(() => {
-    change = each("", "get j a/x; begin v at c; put v a/x new; commit v;")
-    steps = "drift b 8; begin w at b; put w b/x ready; commit w; begin j at a; {change} get j b/x"
-    expect last_step_says("{steps}; limit 20")[1..]
-      == ["j's window: a none, b none, c (1008.1, 1020.*]"]
-  })
-}
-
-test "a higher limit can put an ignored version in doubt, and the next read of it restarts"
-    with scenarios {
-  with_store(() => {
-    steps = "drift b 25; begin w at b; put w b/x ready; commit w; begin j at a; get j b/x"
-    expect last_step_says("{steps}; limit 30; get j b/x") == [
-      "version 1025.1 of b/x is in doubt: it's inside (1000.0, 1025.1]",
-      "j can't advance to 1025.1: it read b/x, which changed at 1025.1",
-      "j restarts at 1025.1, and repeats 2 steps",
-      `b/x = "ready" (version 1025.1)`,
-      `b/x = "ready" (version 1025.1)`,
-      "window: a none, b none, c (1025.1, 1030.*]",
-    ]
-  })
-}
-
-fn store_files() -> List<List<u8>> {
-  logs = ["a", "b", "c"].flat_map(node => log_files(node))
-  (logs + ["db/layout.json", "db/counts.json"]).map(
-    file => read_file_bytes(file) else panic("there's no {file}")
-  )
-}
-
-test "a limit changes no file, and the next run has the store's own" with scenarios {
-  with_store(() => {
-    expect run_steps("begin w at a; put w b/x one; commit w").exit_code == 0
-
-    // Just opening the store trims the spare zeros that a commit left at a log's end.
-    expect run_steps("") == CommandResult {}
-    before = store_files()
-    expect run_steps("limit {each(0, 500)}").exit_code == 0
-    expect store_files() == before
-    expect run_steps("tick 0").stdout.ends_with("within the limit of 10\n")
-  })
-}
-
-test "a step that can't be done is refused, and the script goes on" with scenarios {
-  with_store(() => {
-    var model = Model(["a", "b", "c"], 10)
-    for (steps, reason) in [
-      ("get t a/x", "t isn't open"),
-      ("abort t", "t isn't open"),
-      ("begin t at a; put t a/x v; abort t; commit t", "t isn't open"),
-      ("begin t at a; begin t at b", "t is already open"),
-      ("start a", "a is already up"),
-      ("kill a; kill a", "a is down"),
-      ("kill a; begin t at a", "a is down"),
-      ("kill a; begin t at b; get t a/x", "a is down"),
-      ("kill a; begin t at b; put t b/x v; put t a/x v; commit t", "a is down"),
-      ("drift b -1001", "b's clock would be out of range"),
-    ] {
-      result = run_steps("{steps}; tick 0")
-      expect result.exit_code == 1 and result.stdout.contains("  refused: {reason}\n> tick 0\n")
-      predicted = "{steps}; tick 0".split(';').map(step => model.predict(step.trim())).join("")
-      expect result.stdout == predicted + model.finish()
-    }
-
-    expect run_command("show db") == CommandResult {}
-  })
-}
-
-test "random scripts match the model on a store's files, from one run to the next" (
-  seed: u64,
-  max_skew: u8,
-  has_wild_clocks: Bool,
-) with scenarios {
-  scenarios.run(main, autostart: false, () => {
-    expect run_command("init db c a b --max-skew {max_skew}") == CommandResult {}
-    var rng = random.new(seed), model = Model(["c", "a", "b"], max_skew)
-    for _ in 0..3 {
-      check_random_run(80, has_wild_clocks, edit model, edit rng)
-      power_loss()
-      expect run_command("show db") == CommandResult { stdout: model.listing() }
-    }
-  })
-}
-
-test "two runs at once act as if one ran after the other" with scenarios {
-  with_store(() => {
-    for name in ["one", "two"] {
-      write_file(name, "begin t at a\nappend t a/x {name}\nappend t b/x {name}\ncommit t")
-    }
-
-    check_concurrent("run db one", each("run db two", "show db"), reads: ["show db"], busy: [
-      "in use",
-    ])
-  })
-}
-
-// Runs the steps that a transcript echoes, and expects that transcript of the program and the
-// model.
-fn expect_transcript(edit model: Model, transcript: Str, exit_code: u8 = 0) {
-  steps = transcript.lines().filter_map(line => line.strip_prefix("> "))
-  expect run_steps(steps.join(";")) == CommandResult { exit_code, stdout: "{transcript}\n" }
-  expect steps.map(step => model.predict(step)).join("") + model.finish() == "{transcript}\n"
 }
 
 test "entries are listed and cleared by prefix, over several runs" with scenarios {
