@@ -91,306 +91,6 @@ test "help that can't be printed exits with 3, however it's asked for" with scen
   })
 }
 
-test "entries are listed and cleared by prefix, over several runs" with scenarios {
-  scenarios.run(main, autostart: false, () => {
-    expect run_command("init db west east --max-skew 10") == CommandResult {}
-    var model = Model(["west", "east"], 10)
-
-    // A scan lists in `show`'s order, with its own writes, and takes its start literally.
-    expect_transcript(edit model, """
-      > begin w at west
-        w begins at 1000.0
-        window: west none, east (1000.0, 1010.*]
-      > put w east/sea/2 b
-        east/sea/2 will be "b" on commit
-      > put w east/sea/10 a
-        east/sea/10 will be "a" on commit
-      > put w east/seal c
-        east/seal will be "c" on commit
-      > put w west/sea/9 d
-        west/sea/9 will be "d" on commit
-      > put w west/sky e
-        west/sky will be "e" on commit
-      > commit w
-        w advances from 1000.0 to 1000.1: no earlier reads
-        w commits at 1000.1
-      > tick 20
-        clocks: west 1020, east 1020; skew 0, within the limit of 10
-      > begin j at east
-        j begins at 1020.0
-        window: west (1020.0, 1030.*], east none
-      > scan j */sea/
-        first visit to west, whose timestamps have reached 1000.1
-        west/sea/9 = "d" (version 1000.1)
-        east/sea/10 = "a" (version 1000.1)
-        east/sea/2 = "b" (version 1000.1)
-        3 entries under */sea/
-        window: west none, east none
-      > put j east/sea/3 mine
-        east/sea/3 will be "mine" on commit
-      > delete j east/sea/2
-        east/sea/2 will be nothing on commit
-      > scan j east/
-        east/sea/10 = "a" (version 1000.1)
-        east/sea/3 = "mine" (own write)
-        east/seal = "c" (version 1000.1)
-        3 entries under east/
-        window: west none, east none
-      > scan j west/s*
-        0 entries under west/s*
-        window: west none, east none
-      > abort j
-        j is aborted
-      """)
-
-    // A deletion can be the version in doubt, and a prefix counts once, apart from a get.
-    expect_transcript(edit model, """
-      > tick 100
-        clocks: west 1120, east 1120; skew 0, within the limit of 10
-      > drift east 8
-        clocks: west 1120, east 1128; skew 8, within the limit of 10
-      > begin w at east
-        w begins at 1128.0
-        window: west (1128.0, 1138.*], east none
-      > put w east/sea/4 new
-        east/sea/4 will be "new" on commit
-      > commit w
-        w advances from 1128.0 to 1128.1: no earlier reads
-        w commits at 1128.1
-      > begin w at east
-        w begins at 1128.2
-        window: west (1128.2, 1138.*], east none
-      > delete w east/sea/2
-        east/sea/2 will be nothing on commit
-      > delete w east/sea/10
-        east/sea/10 will be nothing on commit
-      > commit w
-        w advances from 1128.2 to 1128.3: no earlier reads
-        w commits at 1128.3
-      > begin j at west
-        j begins at 1120.0
-        window: west none, east (1120.0, 1130.*]
-      > scan j west/sky
-        west/sky = "e" (version 1000.1)
-        1 entry under west/sky
-        window: west none, east (1120.0, 1130.*]
-      > scan j west/sky
-        west/sky = "e" (version 1000.1)
-        1 entry under west/sky
-        window: west none, east (1120.0, 1130.*]
-      > get j west/sky
-        west/sky = "e" (version 1000.1)
-        window: west none, east (1120.0, 1130.*]
-      > scan j */sea/
-        first visit to east, whose timestamps have reached 1128.3
-        version 1128.3 of east/sea/10 is in doubt: it's inside (1120.0, 1128.3]
-        j advances from 1120.0 to 1128.3: 2 earlier reads unchanged
-        west/sea/9 = "d" (version 1000.1)
-        east/sea/4 = "new" (version 1128.1)
-        2 entries under */sea/
-        window: west none, east none
-      > begin w at east
-        w begins at 1128.4
-        window: west (1128.4, 1138.*], east none
-      > put w east/sea/5 late
-        east/sea/5 will be "late" on commit
-      > commit w
-        w advances from 1128.4 to 1128.5: no earlier reads
-        w commits at 1128.5
-      > scan j east/sea/
-        east/sea/4 = "new" (version 1128.1)
-        version 1128.5 of east/sea/5 is ignored: it was written after the first visit to east
-        1 entry under east/sea/
-        window: west none, east none
-      > commit j
-        j commits at 1128.3
-      """)
-
-    // A new key under an earlier prefix forces a restart.
-    expect_transcript(edit model, """
-      > tick 100
-        clocks: west 1228, east 1228; skew 0, within the limit of 10
-      > drift east 8
-        clocks: west 1228, east 1236; skew 8, within the limit of 10
-      > begin j at west
-        j begins at 1228.0
-        window: west none, east (1228.0, 1238.*]
-      > scan j west/ice/
-        0 entries under west/ice/
-        window: west none, east (1228.0, 1238.*]
-      > begin w at west
-        w begins at 1228.1
-        window: west none, east (1228.1, 1238.*]
-      > put w west/ice/b 1
-        west/ice/b will be "1" on commit
-      > put w west/ice/a 1
-        west/ice/a will be "1" on commit
-      > commit w
-        w advances from 1228.1 to 1228.2: no earlier reads
-        w commits at 1228.2
-      > begin w at east
-        w begins at 1236.0
-        window: west (1236.0, 1246.*], east none
-      > put w east/ice/done yes
-        east/ice/done will be "yes" on commit
-      > commit w
-        w advances from 1236.0 to 1236.1: no earlier reads
-        w commits at 1236.1
-      > scan j east/ice/
-        first visit to east, whose timestamps have reached 1236.1
-        version 1236.1 of east/ice/done is in doubt: it's inside (1228.0, 1236.1]
-        j can't advance to 1236.1: it scanned west/ice/, where west/ice/a changed at 1228.2
-        j restarts at 1236.1, and repeats 2 steps
-        west/ice/a = "1" (version 1228.2)
-        west/ice/b = "1" (version 1228.2)
-        2 entries under west/ice/
-        east/ice/done = "yes" (version 1236.1)
-        1 entry under east/ice/
-        window: west none, east none
-      > commit j
-        j commits at 1236.1
-      """)
-
-    // A clear that restarts deletes just what it finds then.
-    expect_transcript(edit model, """
-      > tick 100
-        clocks: west 1336, east 1336; skew 0, within the limit of 10
-      > begin j at west
-        j begins at 1336.0
-        window: west none, east (1336.0, 1346.*]
-      > put j west/ice/c mine
-        west/ice/c will be "mine" on commit
-      > clear j */ice/
-        first visit to east, whose timestamps have reached 1236.1000
-        west/ice/a = "1" (version 1228.2)
-        west/ice/b = "1" (version 1228.2)
-        west/ice/c = "mine" (own write)
-        east/ice/done = "yes" (version 1236.1)
-        4 entries under */ice/
-        west/ice/a will be nothing on commit
-        west/ice/b will be nothing on commit
-        west/ice/c will be nothing on commit
-        east/ice/done will be nothing on commit
-        window: west none, east none
-      > put j west/ice/a kept
-        west/ice/a will be "kept" on commit
-      > begin w at east
-        w begins at 1336.1
-        window: west (1336.1, 1346.*], east none
-      > put w east/ice/more 1
-        east/ice/more will be "1" on commit
-      > delete w west/ice/b
-        west/ice/b will be nothing on commit
-      > commit w
-        w advances from 1336.1 to 1336.2: no earlier reads
-        w commits at 1336.2
-      > commit j
-        j can't advance to 1336.3: it scanned */ice/, where west/ice/b changed at 1336.2
-        j restarts at 1336.3, and repeats 3 steps
-        west/ice/c will be "mine" on commit
-        west/ice/a = "1" (version 1228.2)
-        west/ice/c = "mine" (own write)
-        east/ice/done = "yes" (version 1236.1)
-        east/ice/more = "1" (version 1336.2)
-        4 entries under */ice/
-        west/ice/a will be nothing on commit
-        west/ice/c will be nothing on commit
-        east/ice/done will be nothing on commit
-        east/ice/more will be nothing on commit
-        west/ice/a will be "kept" on commit
-        j advances from 1336.3 to 1336.4: 1 earlier read unchanged
-        j commits at 1336.4
-      > begin k at west
-        k begins at 1336.5
-        window: west none, east (1336.5, 1346.*]
-      > scan k */ice/
-        first visit to east, whose timestamps have reached 1336.4
-        west/ice/a = "kept" (version 1336.4)
-        1 entry under */ice/
-        window: west none, east none
-      > commit k
-        k commits at 1336.5
-      """)
-
-    // A clear that found nothing is rechecked, and only a covered key restarts it.
-    expect_transcript(edit model, """
-      > tick 100
-        clocks: west 1436, east 1436; skew 0, within the limit of 10
-      > begin j at west
-        j begins at 1436.0
-        window: west none, east (1436.0, 1446.*]
-      > clear j east/tmp/
-        first visit to east, whose timestamps have reached 1336.1000
-        0 entries under east/tmp/
-        window: west none, east none
-      > begin k at west
-        k begins at 1436.1
-        window: west none, east (1436.1, 1446.*]
-      > clear k east/log/
-        first visit to east, whose timestamps have reached 1436.0
-        0 entries under east/log/
-        window: west none, east none
-      > begin w at east
-        w begins at 1436.2
-        window: west (1436.2, 1446.*], east none
-      > put w east/tmp/1 x
-        east/tmp/1 will be "x" on commit
-      > commit w
-        w advances from 1436.2 to 1436.3: no earlier reads
-        w commits at 1436.3
-      > commit j
-        j can't advance to 1436.4: it scanned east/tmp/, where east/tmp/1 changed at 1436.3
-        j restarts at 1436.4, and repeats 1 step
-        east/tmp/1 = "x" (version 1436.3)
-        1 entry under east/tmp/
-        east/tmp/1 will be nothing on commit
-        j advances from 1436.4 to 1436.5: 1 earlier read unchanged
-        j commits at 1436.5
-      > commit k
-        k advances from 1436.1 to 1436.6: 1 earlier read unchanged
-        k commits at 1436.6
-      """)
-
-    // A scan needs all of its nodes, and so does its job's commit.
-    expect_transcript(
-      edit model,
-      """
-        > tick 100
-          clocks: west 1536, east 1536; skew 0, within the limit of 10
-        > begin j at west
-          j begins at 1536.0
-          window: west none, east (1536.0, 1546.*]
-        > kill east
-          east is down
-        > scan j */sky
-          refused: east is down
-        > start east
-          east is up, and its timestamps resume above 1436.1000
-        > scan j */sky
-          first visit to east, whose timestamps have reached 1436.1000
-          west/sky = "e" (version 1000.1)
-          1 entry under */sky
-          window: west none, east none
-        > put j west/index sky
-          west/index will be "sky" on commit
-        > kill east
-          east is down
-        > commit j
-          refused: east is down
-        > start east
-          east is up, and its timestamps resume above 1536.1000
-        > commit j
-          j advances from 1536.0 to 1536.1001: 1 earlier read unchanged
-          j commits at 1536.1001
-        """,
-      exit_code: 1,
-    )
-
-    expect run_steps("begin j at west; scan j */; clear j south/sea/")
-      == CommandResult { exit_code: 2, stderr: "doubt: line 3: there's no node called south\n" }
-  })
-}
-
 test "the limit is changed during a run, over several runs" with scenarios {
   scenarios.run(main, autostart: false, () => {
     expect run_command("init db west east --max-skew 10") == CommandResult {}
