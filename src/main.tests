@@ -91,187 +91,6 @@ test "help that can't be printed exits with 3, however it's asked for" with scen
   })
 }
 
-test "the limit is changed during a run, over several runs" with scenarios {
-  scenarios.run(main, autostart: false, () => {
-    expect run_command("init db west east --max-skew 10") == CommandResult {}
-    var model = Model(["west", "east"], 10)
-
-    // Each open window follows the limit, down or up, and they're listed by name.
-    expect_transcript(edit model, """
-      > begin k at east
-        k begins at 1000.0
-        window: west (1000.0, 1010.*], east none
-      > begin j at west
-        j begins at 1000.0
-        window: west none, east (1000.0, 1010.*]
-      > limit 3
-        clocks: west 1000, east 1000; skew 0, within the limit of 3
-        j's window: west none, east (1000.0, 1003.*]
-        k's window: west (1000.0, 1003.*], east none
-      > begin m at west
-        m begins at 1000.1
-        window: west none, east (1000.1, 1003.*]
-      > limit 40
-        clocks: west 1000, east 1000; skew 0, within the limit of 40
-        j's window: west none, east (1000.0, 1040.*]
-        k's window: west (1000.0, 1040.*], east none
-        m's window: west none, east (1000.1, 1040.*]
-      > abort k
-        k is aborted
-      > abort m
-        m is aborted
-      > commit j
-        j commits at 1000.0
-      """)
-
-    // A version that's ignored names the new end.
-    expect_transcript(edit model, """
-      > tick 100
-        clocks: west 1100, east 1100; skew 0, within the limit of 10
-      > begin j at west
-        j begins at 1100.0
-        window: west none, east (1100.0, 1110.*]
-      > get j west/index
-        west/index = nothing (no version)
-        window: west none, east (1100.0, 1110.*]
-      > limit 2
-        clocks: west 1100, east 1100; skew 0, within the limit of 2
-        j's window: west none, east (1100.0, 1102.*]
-      > tick 3
-        clocks: west 1103, east 1103; skew 0, within the limit of 2
-      > begin w at east
-        w begins at 1103.0
-        window: west (1103.0, 1105.*], east none
-      > put w east/sea new
-        east/sea will be "new" on commit
-      > put w west/index sea
-        west/index will be "sea" on commit
-      > commit w
-        w advances from 1103.0 to 1103.1: no earlier reads
-        w commits at 1103.1
-      > get j east/sea
-        first visit to east, whose timestamps have reached 1103.1
-        version 1103.1 of east/sea is ignored: it's past the skew limit, 1102.*
-        east/sea = nothing (no version)
-        window: west none, east (1100.0, 1102.*]
-      > commit j
-        j commits at 1100.0
-      """)
-
-    // A higher limit widens a window, but not past a first visit.
-    expect_transcript(edit model, """
-      > tick 100
-        clocks: west 1203, east 1203; skew 0, within the limit of 10
-      > begin j at west
-        j begins at 1203.0
-        window: west none, east (1203.0, 1213.*]
-      > begin k at west
-        k begins at 1203.1
-        window: west none, east (1203.1, 1213.*]
-      > scan k east/sky
-        first visit to east, whose timestamps have reached 1103.1000
-        0 entries under east/sky
-        window: west none, east none
-      > tick 15
-        clocks: west 1218, east 1218; skew 0, within the limit of 10
-      > begin w at east
-        w begins at 1218.0
-        window: west (1218.0, 1228.*], east none
-      > put w east/sky blue
-        east/sky will be "blue" on commit
-      > commit w
-        w advances from 1218.0 to 1218.1: no earlier reads
-        w commits at 1218.1
-      > limit 20
-        clocks: west 1218, east 1218; skew 0, within the limit of 20
-        j's window: west none, east (1203.0, 1223.*]
-        k's window: west none, east none
-      > scan j east/sky
-        first visit to east, whose timestamps have reached 1218.1
-        version 1218.1 of east/sky is in doubt: it's inside (1203.0, 1218.1]
-        j advances from 1203.0 to 1218.1: no earlier reads
-        east/sky = "blue" (version 1218.1)
-        1 entry under east/sky
-        window: west none, east none
-      > scan k east/sky
-        version 1218.1 of east/sky is ignored: it was written after the first visit to east
-        0 entries under east/sky
-        window: west none, east none
-      > commit j
-        j commits at 1218.1
-      > commit k
-        k commits at 1203.1
-      """)
-
-    // The clocks' line and the warning go by the new limit.
-    expect_transcript(edit model, """
-      > tick 100
-        clocks: west 1318, east 1318; skew 0, within the limit of 10
-      > drift east 25
-        clocks: west 1318, east 1343; skew 25, OVER the limit of 10
-      > limit 30
-        clocks: west 1318, east 1343; skew 25, within the limit of 30
-      > begin w at east
-        w begins at 1343.0
-        window: west (1343.0, 1373.*], east none
-      > put w east/ice ready
-        east/ice will be "ready" on commit
-      > commit w
-        w advances from 1343.0 to 1343.1: no earlier reads
-        w commits at 1343.1
-      > begin j at west
-        j begins at 1318.0
-        window: west none, east (1318.0, 1348.*]
-      > get j east/ice
-        first visit to east, whose timestamps have reached 1343.1
-        version 1343.1 of east/ice is in doubt: it's inside (1318.0, 1343.1]
-        j advances from 1318.0 to 1343.1: no earlier reads
-        east/ice = "ready" (version 1343.1)
-        window: west none, east none
-      > commit j
-        j commits at 1343.1
-      > limit 24
-        clocks: west 1318, east 1343; skew 25, OVER the limit of 24
-      > begin k at west
-        k begins at 1318.1
-        warning: skew is over the limit, so k may miss earlier commits
-        window: west none, east (1318.1, 1342.*]
-      > abort k
-        k is aborted
-      """)
-
-    // The limit can be at either end of its range, with a node down.
-    expect_transcript(edit model, """
-      > tick 100
-        clocks: west 1443, east 1443; skew 0, within the limit of 10
-      > begin j at west
-        j begins at 1443.0
-        window: west none, east (1443.0, 1453.*]
-      > put j west/note mine
-        west/note will be "mine" on commit
-      > kill east
-        east is down
-      > limit 0
-        clocks: west 1443, east 1443; skew 0, within the limit of 0
-        j's window: west none, east (1443.0, 1443.*]
-      > limit 1000000000000000000
-        clocks: west 1443, east 1443; skew 0, within the limit of 1000000000000000000
-        j's window: west none, east (1443.0, 1000000000000001443.*]
-      > commit j
-        j advances from 1443.0 to 1443.1: no earlier reads
-        j commits at 1443.1
-      """)
-
-    for (steps, line, word) in [
-      ("tick 1; limit 5; limit -1", 3, "-1"),
-      ("limit 0; limit 1000000000000000001", 2, "1000000000000000001"),
-    ] {
-      stderr = "doubt: line {line}: expected a limit from 0 to 10^18, but found {word}\n"
-      expect run_steps(steps) == CommandResult { exit_code: 2, stderr }
-    }
-  })
-}
-
 test "a commit waits for its missing steps, over several runs" with scenarios {
   scenarios.run(main, autostart: false, () => {
     expect run_command("init db west east --max-skew 10") == CommandResult {}

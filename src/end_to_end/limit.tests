@@ -1,6 +1,7 @@
 // The skew limit, and the step that changes it.
 import server/scenarios { CommandResult, read_file_bytes }
 import ../main { log_files, run_steps, with_store }
+import ./transcripts { expect_transcript }
 
 // b commits at 1008.1, j begins at 1000.0, and then the clocks agree.
 const owed_commit =
@@ -148,5 +149,180 @@ test "a limit changes no file, and the next run has the store's own" with scenar
     expect run_steps("limit {each(0, 500)}").exit_code == 0
     expect store_files() == before
     expect run_steps("tick 0").stdout.ends_with("within the limit of 10\n")
+  })
+}
+
+test "each open window follows the limit, down or up, and they're listed by name" with scenarios {
+  expect_transcript("""
+    > begin k at east
+      k begins at 1000.0
+      window: west (1000.0, 1010.*], east none
+    > begin j at west
+      j begins at 1000.0
+      window: west none, east (1000.0, 1010.*]
+    > limit 3
+      clocks: west 1000, east 1000; skew 0, within the limit of 3
+      j's window: west none, east (1000.0, 1003.*]
+      k's window: west (1000.0, 1003.*], east none
+    > begin m at west
+      m begins at 1000.1
+      window: west none, east (1000.1, 1003.*]
+    > limit 40
+      clocks: west 1000, east 1000; skew 0, within the limit of 40
+      j's window: west none, east (1000.0, 1040.*]
+      k's window: west (1000.0, 1040.*], east none
+      m's window: west none, east (1000.1, 1040.*]
+    > abort k
+      k is aborted
+    > abort m
+      m is aborted
+    > commit j
+      j commits at 1000.0
+    """)
+}
+
+test "a version that's ignored names the new limit" with scenarios {
+  expect_transcript("""
+    > begin j at west
+      j begins at 1000.0
+      window: west none, east (1000.0, 1010.*]
+    > get j west/index
+      west/index = nothing (no version)
+      window: west none, east (1000.0, 1010.*]
+    > limit 2
+      clocks: west 1000, east 1000; skew 0, within the limit of 2
+      j's window: west none, east (1000.0, 1002.*]
+    > tick 3
+      clocks: west 1003, east 1003; skew 0, within the limit of 2
+    > begin w at east
+      w begins at 1003.0
+      window: west (1003.0, 1005.*], east none
+    > put w east/sea new
+      east/sea will be "new" on commit
+    > put w west/index sea
+      west/index will be "sea" on commit
+    > commit w
+      w advances from 1003.0 to 1003.1: no earlier reads
+      w commits at 1003.1
+    > get j east/sea
+      first visit to east, whose timestamps have reached 1003.1
+      version 1003.1 of east/sea is ignored: it's past the skew limit, 1002.*
+      east/sea = nothing (no version)
+      window: west none, east (1000.0, 1002.*]
+    > commit j
+      j commits at 1000.0
+    """)
+}
+
+test "a higher limit widens a window, but not past a first visit" with scenarios {
+  expect_transcript("""
+    > begin j at west
+      j begins at 1000.0
+      window: west none, east (1000.0, 1010.*]
+    > begin k at west
+      k begins at 1000.1
+      window: west none, east (1000.1, 1010.*]
+    > scan k east/sky
+      first visit to east, whose timestamps have reached 0.0
+      0 entries under east/sky
+      window: west none, east none
+    > tick 15
+      clocks: west 1015, east 1015; skew 0, within the limit of 10
+    > begin w at east
+      w begins at 1015.0
+      window: west (1015.0, 1025.*], east none
+    > put w east/sky blue
+      east/sky will be "blue" on commit
+    > commit w
+      w advances from 1015.0 to 1015.1: no earlier reads
+      w commits at 1015.1
+    > limit 20
+      clocks: west 1015, east 1015; skew 0, within the limit of 20
+      j's window: west none, east (1000.0, 1020.*]
+      k's window: west none, east none
+    > scan j east/sky
+      first visit to east, whose timestamps have reached 1015.1
+      version 1015.1 of east/sky is in doubt: it's inside (1000.0, 1015.1]
+      j advances from 1000.0 to 1015.1: no earlier reads
+      east/sky = "blue" (version 1015.1)
+      1 entry under east/sky
+      window: west none, east none
+    > scan k east/sky
+      version 1015.1 of east/sky is ignored: it was written after the first visit to east
+      0 entries under east/sky
+      window: west none, east none
+    > commit j
+      j commits at 1015.1
+    > commit k
+      k commits at 1000.1
+    """)
+}
+
+test "the clocks' line and the warning go by the new limit" with scenarios {
+  expect_transcript("""
+    > drift east 25
+      clocks: west 1000, east 1025; skew 25, OVER the limit of 10
+    > limit 30
+      clocks: west 1000, east 1025; skew 25, within the limit of 30
+    > begin w at east
+      w begins at 1025.0
+      window: west (1025.0, 1055.*], east none
+    > put w east/ice ready
+      east/ice will be "ready" on commit
+    > commit w
+      w advances from 1025.0 to 1025.1: no earlier reads
+      w commits at 1025.1
+    > begin j at west
+      j begins at 1000.0
+      window: west none, east (1000.0, 1030.*]
+    > get j east/ice
+      first visit to east, whose timestamps have reached 1025.1
+      version 1025.1 of east/ice is in doubt: it's inside (1000.0, 1025.1]
+      j advances from 1000.0 to 1025.1: no earlier reads
+      east/ice = "ready" (version 1025.1)
+      window: west none, east none
+    > commit j
+      j commits at 1025.1
+    > limit 24
+      clocks: west 1000, east 1025; skew 25, OVER the limit of 24
+    > begin k at west
+      k begins at 1000.1
+      warning: skew is over the limit, so k may miss earlier commits
+      window: west none, east (1000.1, 1024.*]
+    > abort k
+      k is aborted
+    """)
+}
+
+test "the limit can be at either end of its range, with a node down" with scenarios {
+  expect_transcript("""
+    > begin j at west
+      j begins at 1000.0
+      window: west none, east (1000.0, 1010.*]
+    > put j west/note mine
+      west/note will be "mine" on commit
+    > kill east
+      east is down
+    > limit 0
+      clocks: west 1000, east 1000; skew 0, within the limit of 0
+      j's window: west none, east (1000.0, 1000.*]
+    > limit 1000000000000000000
+      clocks: west 1000, east 1000; skew 0, within the limit of 1000000000000000000
+      j's window: west none, east (1000.0, 1000000000000001000.*]
+    > commit j
+      j advances from 1000.0 to 1000.1: no earlier reads
+      j commits at 1000.1
+    """)
+}
+
+test "a limit that's out of range is a mistake in the script" with scenarios {
+  with_store(() => {
+    for (steps, line, word) in [
+      ("tick 1; limit 5; limit -1", 3, "-1"),
+      ("limit 0; limit 1000000000000000001", 2, "1000000000000000001"),
+    ] {
+      stderr = "doubt: line {line}: expected a limit from 0 to 10^18, but found {word}\n"
+      expect run_steps(steps) == CommandResult { exit_code: 2, stderr }
+    }
   })
 }
