@@ -7,7 +7,9 @@ import ../main { run_steps, store_failure, with_store }
 test "a store is made once, and starts empty" with scenarios {
   with_store(() => {
     expect run_command("show db") == CommandResult {}
-    expect run_command("init db z --max-skew 1") == store_failure("there's a store there already")
+    for layout in ["z --max-skew 1", "a b c --max-skew 10"] {
+      expect run_command("init db {layout}") == store_failure("there's a store there already")
+    }
   })
 }
 

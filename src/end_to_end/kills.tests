@@ -1,6 +1,6 @@
 // Nodes that are killed and started again, and the steps that are refused.
 import server/scenarios { CommandResult, run_command }
-import ../main { run_steps, with_store }
+import ../main { run_steps, with_machine, with_store }
 import ../model { Model }
 
 test "a killed node loses its open transactions, and its timestamps go on rising" with scenarios {
@@ -79,5 +79,62 @@ test "a step that can't be done is refused, and the script goes on" with scenari
     }
 
     expect run_command("show db") == CommandResult {}
+  })
+}
+
+test "a refused kill, start or drift changes nothing, and an append is made up whatever its spacing"
+    with scenarios {
+  with_machine(() => {
+    expect run_command("init db west east north --max-skew 10") == CommandResult {}
+    steps =
+      "begin t at west; kill east; kill east; append t east/note a  b; start east; start east;"
+        + "append t east/note a b; commit t;"
+        + "begin u at north; kill north; drift north -2000; drift north -500; start north; begin u at north"
+    expect run_steps(steps) == CommandResult {
+      exit_code: 1,
+      stdout: """
+        > begin t at west
+          t begins at 1000.0
+          window: west none, east (1000.0, 1010.*], north (1000.0, 1010.*]
+        > kill east
+          east is down
+        > kill east
+          refused: east is down
+        > append t east/note a  b
+          refused: east is down
+        > start east
+          east is up, and its timestamps resume above 0.0
+        > start east
+          refused: east is already up
+        > append t east/note a b
+          first visit to east, whose timestamps have reached 0.0
+          east/note = nothing (no version)
+          east/note will be "a b" on commit
+          window: west none, east none, north (1000.0, 1010.*]
+        > commit t
+          t advances from 1000.0 to 1000.1: 1 earlier read unchanged
+          t commits at 1000.1
+        > begin u at north
+          u begins at 1000.0
+          window: west (1000.0, 1010.*], east (1000.0, 1010.*], north none
+        > kill north
+          north is down
+          u began there, and is aborted
+        > drift north -2000
+          refused: north's clock would be out of range
+        > drift north -500
+          clocks: west 1000, east 1000, north 500; skew 500, OVER the limit of 10
+        > start north
+          north is up, and its timestamps resume above 1000.1000
+        > begin u at north
+          u begins at 1000.1001
+          warning: skew is over the limit, so u may miss earlier commits
+          window: west (1000.1001, 1010.*], east (1000.1001, 1010.*], north none
+        u was left open, and is aborted
+
+        """,
+    }
+
+    expect run_command("show db").stdout.lines() == [`east/note = "a b" (version 1000.1)`]
   })
 }

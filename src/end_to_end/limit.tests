@@ -1,7 +1,7 @@
 // The skew limit, and the step that changes it.
 import server/scenarios { CommandResult, read_file_bytes }
 import ../main { log_files, run_steps, with_store }
-import ./transcripts { expect_transcript }
+import ./transcripts { expect_transcript, expect_transcript_on }
 
 // b commits at 1008.1, j begins at 1000.0, and then the clocks agree.
 const owed_commit =
@@ -325,4 +325,48 @@ test "a limit that's out of range is a mistake in the script" with scenarios {
       expect run_steps(steps) == CommandResult { exit_code: 2, stderr }
     }
   })
+}
+
+test "a node that was down at the begin keeps its window just as far as the commit that's owed"
+    with scenarios {
+  expect_transcript_on(["west", "east", "north"], """
+    > drift east 8
+      clocks: west 1000, east 1008, north 1000; skew 8, within the limit of 10
+    > begin w at east
+      w begins at 1008.0
+      window: west (1008.0, 1018.*], east none, north (1008.0, 1018.*]
+    > put w east/ice ready
+      east/ice will be "ready" on commit
+    > commit w
+      w advances from 1008.0 to 1008.1: no earlier reads
+      w commits at 1008.1
+    > kill east
+      east is down
+    > begin j at west
+      j begins at 1000.0
+      window: west none, east (1000.0, 1010.*], north (1000.0, 1010.*]
+    > limit 2
+      clocks: west 1000, east 1008, north 1000; skew 8, OVER the limit of 2
+      j's window: west none, east (1000.0, 1008.1], north (1000.0, 1002.*]
+    > start east
+      east is up, and its timestamps resume above 1008.1000
+    > begin w at east
+      w begins at 1008.1001
+      warning: skew is over the limit, so w may miss earlier commits
+      window: west (1008.1001, 1010.*], east none, north (1008.1001, 1010.*]
+    > put w east/ice later
+      east/ice will be "later" on commit
+    > commit w
+      w advances from 1008.1001 to 1008.1002: no earlier reads
+      w commits at 1008.1002
+    > get j east/ice
+      first visit to east, whose timestamps have reached 1008.1002
+      version 1008.1 of east/ice is in doubt: it's inside (1000.0, 1008.1]
+      j advances from 1000.0 to 1008.1: no earlier reads
+      version 1008.1002 of east/ice is ignored: it's past the skew limit, 1002.*
+      east/ice = "ready" (version 1008.1)
+      window: west none, east none, north none
+    > commit j
+      j commits at 1008.1
+    """)
 }

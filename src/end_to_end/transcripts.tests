@@ -8,6 +8,10 @@ const usual_nodes: List<Text> = ["west", "east"]
 
 pub fn expect_transcript(transcript: Str) { check_transcript(usual_nodes, none, transcript) }
 
+pub fn expect_transcript_on(nodes: [Text], transcript: Str) {
+  check_transcript(nodes, none, transcript)
+}
+
 // The steps of `earlier_run` are separated by semicolons.
 pub fn expect_transcript_after(earlier_run: Str, transcript: Str) {
   check_transcript(usual_nodes, earlier_run, transcript)
