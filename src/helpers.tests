@@ -9,6 +9,7 @@ pub fn stamp(wall: Int, count: Int = 0) -> Timestamp { Timestamp { wall, count }
 
 pub const a_x = Key { node: "a", name: "x" }
 pub const b_x = Key { node: "b", name: "x" }
+pub const c_x = Key { node: "c", name: "x" }
 
 pub fn on(node: Text, start: Text) -> Prefix { Prefix { place: node, nodes: [node], start } }
 

@@ -1,5 +1,5 @@
 import ./cluster { NodeDown }
-import ./helpers { a_x, b_x, everywhere, new_cluster, on }
+import ./helpers { a_x, b_x, c_x, everywhere, new_cluster, on }
 
 fn begun(gateway: Str, operations: [Operation], edit cluster: Cluster) -> Job {
   var out = Transcript()
@@ -129,7 +129,6 @@ test "a job's own write doesn't hide a change from its scan's recheck" {
 
 test "a clear deletes what's there when it commits, and keeps what its job wrote afterward" {
   var cluster = cluster_with_fast_commit(), out = Transcript()
-  c_x = Key { node: "c", name: "x" }
   var job = begun("a", [:clear(everywhere("x")), :append(b_x, "kept")], edit cluster)
   commit_from("c", [:put(c_x, "theirs")], edit cluster)
   job.commit(edit cluster, edit out)

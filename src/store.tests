@@ -1,5 +1,5 @@
 import system { FakeDisk }
-import ./helpers { a_x, b_x, stamp }
+import ./helpers { a_x, b_x, c_x, stamp }
 import ./history { Version }
 import ./timestamp { Timestamp }
 
@@ -27,7 +27,7 @@ fn commit_to(keys: [Key], wall: Int) -> Record {
 
 test "a commit that was cut off is finished in the logs, whether or not it's the latest" {
   store_with([
-    Save { node: "c", record: commit_to([Key { node: "c", name: "x" }], each(1001, 1005, 1009)) },
+    Save { node: "c", record: commit_to([c_x], each(1001, 1005, 1009)) },
     Save { node: each("a", "b"), record: commit_to([a_x, b_x], 1005) },
   ])
 
@@ -113,7 +113,6 @@ fn refusal_of(nodes: NodeNames) -> Text? {
 }
 
 test "init leaves out just the nodes that no record is about, and names all the others" {
-  c_x = Key { node: "c", name: "x" }
   var saves = List<Save>(), needed = List<Text>()
   for key in [a_x, b_x, c_x] {
     record =

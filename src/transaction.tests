@@ -1,7 +1,6 @@
-import ./helpers { a_x, b_x, everywhere, new_cluster, on, stamp }
+import ./helpers { a_x, b_x, c_x, everywhere, new_cluster, on, stamp }
 
 const a_y = Key { node: "a", name: "y" }
-const c_x = Key { node: "c", name: "x" }
 
 // A cluster where a's clock reads 1000, and b's is `ahead` of it.
 fn skewed_cluster(ahead: Int) -> Cluster {

@@ -1,11 +1,7 @@
 #!/bin/sh
 # Commits 200,000 entries from a fast clock, kills a node, and reads them all from a slow one.
 set -eu
-
-expect_count() {
-  count=$(grep -cF -- "$2" "$3") || true
-  [ "$count" = "$1" ] || { echo "expected $1 lines with '$2' in $3, but got $count"; exit 1; }
-}
+. "$(dirname "$0")/helpers.sh"
 
 awk -v entries=200000 'BEGIN {
   split("a b c", node)
@@ -18,6 +14,6 @@ awk -v entries=200000 'BEGIN {
 "$PROGRAM" init db a b c slow --max-skew 10
 "$PROGRAM" run db script > transcript
 "$PROGRAM" show db > shown
-expect_count 200000 '= "ready"' transcript
-expect_count 1 'reader advances' transcript
+expect_count 200000 '= "ready"'
+expect_count 1 'reader advances'
 expect_count 200000 ready shown

@@ -2,11 +2,7 @@
 # Rechecks scans again and again, in a store of 200,000 entries. Each run takes about a second, and
 # would take a minute or more if the rechecks' time followed the wrong size.
 set -eu
-
-expect_count() {
-  count=$(grep -cF -- "$2" transcript) || true
-  [ "$count" = "$1" ] || { echo "expected $1 lines with '$2', but got $count"; exit 1; }
-}
+. "$(dirname "$0")/helpers.sh"
 
 # Runs the script that an awk program prints, on a new store whose entries are on these two nodes.
 run() {

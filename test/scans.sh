@@ -2,11 +2,7 @@
 # Scans ten of 200,000 entries, 10,000 times over. A scan or a recheck that went through the whole
 # store, or all of its transaction's writes, would take minutes.
 set -eu
-
-expect_count() {
-  count=$(grep -cF -- "$2" transcript) || true
-  [ "$count" = "$1" ] || { echo "expected $1 lines with '$2', but got $count"; exit 1; }
-}
+. "$(dirname "$0")/helpers.sh"
 
 # Runs the script that an awk program prints.
 run() {
