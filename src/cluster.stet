@@ -264,7 +264,7 @@ pub fn Cluster.keys_to_recheck(
 
 pub fn Cluster.move_clocks(edit self, nodes: [Text], by: Int) { @clocks = @clocks.moved(nodes, by) }
 
-pub fn Cluster.set_limit(edit self, max_skew: Millis) { @max_skew = max_skew }
+pub fn Cluster.set_max_skew(edit self, max_skew: Millis) { @max_skew = max_skew }
 
 pub fn Cluster.issue(edit self, node: Str) -> Timestamp {
   claim @has_only_aged(old self)

@@ -25,9 +25,9 @@ pub spec fn Job.is_sound(self, cluster: Cluster) -> Bool {
   @transaction.is_sound(cluster) and has_run(@transaction, @operations, cluster)
 }
 
-// Rule 7: nothing but its limit has changed.
-pub spec fn Job.has_new_limit(self, before: Job, max_skew: Int) -> Bool {
-  @transaction.has_new_limit(before.transaction, max_skew)
+// Rule 7: nothing but its skew bound has changed.
+pub spec fn Job.has_new_max_skew(self, before: Job, max_skew: Int) -> Bool {
+  @transaction.has_new_max_skew(before.transaction, max_skew)
     and identical(self, Job { ..before, transaction: @transaction })
 }
 
@@ -65,20 +65,20 @@ pub fn Job.begin(name: Str, gateway: Str, edit cluster: Cluster, edit out: Trans
 
   transaction = Transaction.begin(gateway, edit cluster)
   out.began(name, transaction, cluster)
-  out.window_left(transaction, cluster)
+  out.windows(transaction, cluster)
   Job { name, transaction }
 }
 
-pub fn Job.set_limit(edit self, max_skew: Millis) {
-  claim @has_new_limit(old self, max_skew)
+pub fn Job.set_max_skew(edit self, max_skew: Millis) {
+  claim @has_new_max_skew(old self, max_skew)
   claim every cluster: Cluster {
     if (old self).is_sound(cluster) { @is_sound(cluster) }
   }
 
-  @transaction.set_limit(max_skew)
+  @transaction.set_max_skew(max_skew)
 }
 
-pub fn Job.note_step(edit self, line: Line, was_refused: Bool) {
+pub fn Job.update_missing_steps(edit self, line: Line, was_refused: Bool) {
   if was_refused { @missing.add(line) } else { @missing.make_up(line) }
 }
 
@@ -111,7 +111,7 @@ pub fn Job.perform(edit self, operation: Operation, edit cluster: Cluster, edit 
   @attempt(operation, edit cluster, edit out) catch MustRestart(restart) { restart_at = restart.at }
   @operations.push(operation)
   if restart_at is some(at) { @restart(at, edit cluster, edit out) }
-  if operation.is_read() { out.window_left(@transaction, cluster) }
+  if operation.is_read() { out.windows(@transaction, cluster) }
 }
 
 pub fn Job.commit(edit self, edit cluster: Cluster, edit out: Transcript) {

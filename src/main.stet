@@ -4,7 +4,7 @@
 import cli
 import io
 import system
-import ./runner { Committed, Runner }
+import ./runner { CommitToSave, Runner }
 import ./script { BadLine }
 import ./store { Layout, NodeNames, StoreError }
 import ./timestamp { Millis }
@@ -40,7 +40,7 @@ claim before cli.report(e) { e.reason is not :help }
 data UnreadableScript { message: Text }
 
 // The next command finishes this commit if any of its nodes has saved it.
-data UnsavedCommit { commit: Committed, cause: StoreError }
+data UnsavedCommit { commit: CommitToSave, cause: StoreError }
 
 fn read_script(file: Path?) -> Text {
   contents = io.reader_or_stdin(file).read_all() catch e {

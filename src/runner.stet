@@ -11,9 +11,10 @@ import ./transcript { Transcript }
 pub type Runner { cluster: Cluster, jobs: Map<Text, Job> = Map() }
 
 // The text mustn't be shown until the saves are on disk.
-pub data Outcome { saves: List<Save>, text: Text, was_refused: Bool, commit: Committed? }
+pub data Outcome { saves: List<Save>, text: Text, was_refused: Bool, commit: CommitToSave? }
 
-pub data Committed { transaction: Text, at: Timestamp }
+// A commit that has been made in memory. Saving it may still fail.
+pub data CommitToSave { transaction: Text, at: Timestamp }
 
 data Refusal { reason: Text }
 
@@ -26,10 +27,10 @@ spec fn Runner.follows(self, before: Runner) -> Bool {
   @cluster.builds_on(before.cluster) and if before.is_sound() { @is_sound() }
 }
 
-spec fn Runner.has_new_limit(self, before: Runner, max_skew: Int) -> Bool {
+spec fn Runner.has_new_max_skew(self, before: Runner, max_skew: Int) -> Bool {
   @cluster.max_skew == max_skew and every name: Text {
     if before.jobs.get(name) is some(earlier) {
-      @jobs.get(name) is some(job) and job.has_new_limit(earlier, max_skew)
+      @jobs.get(name) is some(job) and job.has_new_max_skew(earlier, max_skew)
     } else {
       not @jobs.has(name)
     }
@@ -50,7 +51,12 @@ spec fn Runner.keeps_what_is_owed(self, before: Runner) -> Bool {
 }
 
 // A step is missing from its job from when it's refused until it succeeds, and only then.
-spec fn Runner.has_noted(self, line: Line, was_refused: Bool, before: Runner) -> Bool {
+spec fn Runner.has_updated_missing_steps(
+  self,
+  line: Line,
+  was_refused: Bool,
+  before: Runner,
+) -> Bool {
   every name, job in @jobs {
     is_for_job = line.step is :begin(owner, _) | :perform(owner, _) and owner == name
     every wording: Text {
@@ -97,7 +103,7 @@ pub fn Runner.run(edit self, line: Line, take loaded: Node?) -> Outcome {
 
   // Rule 7: a `limit` is never refused, and each job stays open, with only its limit changed.
   claim if line.step is :limit(max_skew) {
-    not result.was_refused and @has_new_limit(old self, max_skew)
+    not result.was_refused and @has_new_max_skew(old self, max_skew)
   } else {
     @cluster.max_skew == old @cluster.max_skew
   }
@@ -109,7 +115,7 @@ pub fn Runner.run(edit self, line: Line, take loaded: Node?) -> Outcome {
   }
 
   // Rule 8.
-  claim @has_noted(line, result.was_refused, old self)
+  claim @has_updated_missing_steps(line, result.was_refused, old self)
 
   // Rule 8's harm: a job that lacks a step stays open, and the catalog gets nothing from it.
   claim if (old self).is_incomplete_commit(line.step) {
@@ -140,7 +146,7 @@ pub fn Runner.run(edit self, line: Line, take loaded: Node?) -> Outcome {
   }
 
   prove if (old self).can_trust(old loaded) { @follows(old self) }
-  @note_step(line, was_refused)
+  @update_missing_steps(line, was_refused)
 
   spec stepped = @cluster
   saves = @cluster.take_saves()
@@ -149,18 +155,18 @@ pub fn Runner.run(edit self, line: Line, take loaded: Node?) -> Outcome {
   Outcome { saves, text: "> {line.text}\n{out.text}", was_refused, commit }
 }
 
-fn Runner.note_step(edit self, line: Line, was_refused: Bool) {
+fn Runner.update_missing_steps(edit self, line: Line, was_refused: Bool) {
   claim if (old self).is_sound() { @is_sound() }
   claim every name, job in @jobs {
     (old @jobs).get(name) is some(earlier) and identical(job.transaction, earlier.transaction)
   }
 
-  claim @has_noted(line, was_refused, old self)
+  claim @has_updated_missing_steps(line, was_refused, old self)
   claim if line.step is :commit(_) | :limit(_) { identical(self, old self) }
 
   :begin(name, _) | :perform(name, _) = line.step else return
   edit job = @jobs.get(name) else return
-  job.note_step(line, was_refused)
+  job.update_missing_steps(line, was_refused)
 }
 
 // The end of the transcript.
@@ -168,7 +174,12 @@ pub fn Runner.finish(take self) -> Text {
   @jobs.keys().sorted().map(name => "{name} was left open, and is aborted\n").join("")
 }
 
-fn Runner.carry_out(edit self, step: Step, take loaded: Node?, edit out: Transcript) -> Committed? {
+fn Runner.carry_out(
+  edit self,
+  step: Step,
+  take loaded: Node?,
+  edit out: Transcript,
+) -> CommitToSave? {
   claim if (old self).can_trust(old loaded) {
     @cluster.builds_on(old @cluster) and @cluster.has_queued_all_since(old @cluster)
   }
@@ -196,7 +207,7 @@ fn Runner.carry_out(edit self, step: Step, take loaded: Node?, edit out: Transcr
   match step {
     :tick(by) => @move_clocks(@cluster.clocks.readings.keys(), by, edit out)
     :drift(node, by) => @move_clocks([node], by, edit out)
-    :limit(max_skew) => @set_limit(max_skew, edit out)
+    :limit(max_skew) => @set_max_skew(max_skew, edit out)
     :kill(node) => @kill(node, edit out)
     :start(name) => {
       node = take loaded else fail Refusal { reason: "{name} is already up" }
@@ -216,7 +227,7 @@ fn Runner.carry_out(edit self, step: Step, take loaded: Node?, edit out: Transcr
       job.commit(edit @cluster, edit out)
       at = job.transaction.at
       _ = @jobs.swap_remove(name)
-      return Committed { transaction: name, at }
+      return CommitToSave { transaction: name, at }
     }
     :abort(name) => {
       if @jobs.swap_remove(name) is none { fail not_open(name) }
@@ -234,14 +245,16 @@ fn Runner.move_clocks(edit self, nodes: [Text], by: Int, edit out: Transcript) {
   out.clocks(@cluster)
 }
 
-fn Runner.set_limit(edit self, max_skew: Millis, edit out: Transcript) {
-  claim @has_new_limit(old self, max_skew) and @follows(old self)
+fn Runner.set_max_skew(edit self, max_skew: Millis, edit out: Transcript) {
+  claim @has_new_max_skew(old self, max_skew) and @follows(old self)
 
-  @cluster.set_limit(max_skew)
-  for _, edit job in @jobs { job.set_limit(max_skew) }
+  @cluster.set_max_skew(max_skew)
+  for _, edit job in @jobs { job.set_max_skew(max_skew) }
 
   out.clocks(@cluster)
-  for name in @jobs.keys().sorted() { out.window_of(name, @jobs[name].transaction, @cluster) }
+  for name in @jobs.keys().sorted() {
+    out.windows_with_name(name, @jobs[name].transaction, @cluster)
+  }
 }
 
 fn Runner.kill(edit self, node: Str, edit out: Transcript) {

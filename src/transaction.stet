@@ -18,7 +18,7 @@ pub type Transaction {
   pub readonly gateway: Text,  // the node where it began
   pub readonly first: Timestamp,
   pub readonly at: Timestamp,
-  pub readonly limit: Timestamp,                 // its first timestamp plus the skew limit
+  pub readonly skew_bound: Timestamp,            // `first` plus the skew limit
   pub readonly observed: Map<Text, Timestamp>,   // each node's latest timestamp at the first visit
   pub readonly reads: Set<Scope> = Set(),        // in the order that they were first made
   nodes_read: Set<Text> = Set(),                 // the nodes of those reads, in the same order
@@ -81,7 +81,7 @@ pub spec fn Transaction.has_read(self, key: Key) -> Bool { any_covers(@reads, ke
 
 // Whether a version on this node may have been committed before the transaction began.
 pub spec fn Transaction.must_see(self, node: Text, at: Timestamp) -> Bool {
-  at <= @limit_on(node) and if @observed.get(node) is some(observed) { at <= observed }
+  at <= @widest_window_end(node) and if @observed.get(node) is some(observed) { at <= observed }
 }
 
 // Whether no `limit` step could rule out a version on this node.
@@ -125,18 +125,18 @@ pub spec fn Transaction.continues(
 ) -> Bool {
   @gateway == before.gateway
     and @first == before.first
-    and @limit == before.limit
+    and @skew_bound == before.skew_bound
     and identical(@owed_through, before.owed_through)
     and identical(@promised, before.promised)
     and (every node, at in before.observed { @observed.get(node) == at })
     and if before.is_sound(was) { @is_sound(cluster) }
 }
 
-// Rule 7: it differs from `before` only in its limit, so it has neither advanced nor restarted.
-pub spec fn Transaction.has_new_limit(self, before: Transaction, max_skew: Int) -> Bool {
-  @limit.wall == before.first.wall + max_skew
-    and @limit == end_of(@limit.wall)
-    and identical(self, Transaction { ..before, limit: @limit })
+// Rule 7: it differs from `before` only in its skew bound, so it hasn't advanced or restarted.
+pub spec fn Transaction.has_new_max_skew(self, before: Transaction, max_skew: Int) -> Bool {
+  @skew_bound.wall == before.first.wall + max_skew
+    and @skew_bound == end_of(@skew_bound.wall)
+    and identical(self, Transaction { ..before, skew_bound: @skew_bound })
 }
 
 pub spec fn Transaction.can_recheck(self, cluster: Cluster) -> Bool {
@@ -202,7 +202,7 @@ pub fn Transaction.begin(gateway: Str, edit cluster: Cluster) -> Transaction {
 
   claim if succeeds { result.is_sound(cluster) and result.gateway == gateway }
   claim if succeeds {
-    result.first == result.at and result.limit == end_of(result.at.wall + cluster.max_skew)
+    result.first == result.at and result.skew_bound == end_of(result.at.wall + cluster.max_skew)
   }
 
   claim if succeeds { result.reads.is_empty() and result.writes.is_empty() }
@@ -215,42 +215,43 @@ pub fn Transaction.begin(gateway: Str, edit cluster: Cluster) -> Transaction {
   at = cluster.issue(gateway)
   var observed = Map<Text, Timestamp>()
   observed[gateway] = at
-  limit = end_of(at.wall + cluster.max_skew)
   owed_through = if cluster.is_skew_within_limit() { cluster.last_commits_after(at) } else { Map() }
   Transaction {
     gateway,
     first: at,
     at,
-    limit,
+    skew_bound: end_of(at.wall + cluster.max_skew),
     observed,
     owed_through,
     promised: proof_only(promised),
   }
 }
 
-pub fn Transaction.set_limit(edit self, max_skew: Millis) {
-  claim @has_new_limit(old self, max_skew)
+pub fn Transaction.set_max_skew(edit self, max_skew: Millis) {
+  claim @has_new_max_skew(old self, max_skew)
 
   // Rule 1: however low the limit, it must still see all that it's owed.
   claim every cluster: Cluster {
     if (old self).is_sound(cluster) { @is_sound(cluster) }
   }
 
-  @limit = end_of(@first.wall + max_skew)
+  @skew_bound = end_of(@first.wall + max_skew)
 }
 
-// Where its window on this node ends, unless a first visit cuts it short.
-fn Transaction.limit_on(self, node: Str) -> Timestamp {
-  max(@limit, @owed_through.get(node) else @limit)
+// Where its window on this node ends, unless a first visit cuts it short. That's the skew bound, or
+// beyond it if the transaction is owed a later commit there.
+fn Transaction.widest_window_end(self, node: Str) -> Timestamp {
+  max(@skew_bound, @owed_through.get(node) else @skew_bound)
 }
 
 // Where versions are still in doubt on this node.
 pub fn Transaction.window_on(self, node: Str) -> Window {
-  @window_through(node, @observed.get(node) else @limit_on(node))
+  @window_cut_at(node, @observed.get(node) else @widest_window_end(node))
 }
 
-fn Transaction.window_through(self, node: Str, observed: Timestamp) -> Window {
-  Window { after: @at, through: min(@limit_on(node), observed) }
+// What its window on this node is, if the first visit finds the node at `observed`.
+fn Transaction.window_cut_at(self, node: Str, observed: Timestamp) -> Window {
+  Window { after: @at, through: min(@widest_window_end(node), observed) }
 }
 
 pub fn Transaction.read(edit self, key: Key, edit cluster: Cluster) -> Read {
@@ -296,7 +297,7 @@ pub fn Transaction.read(edit self, key: Key, edit cluster: Cluster) -> Read {
 
   latest = cluster.latest_on(key.node)
   observed = @observed.get(key.node) else latest
-  window = @window_through(key.node, observed)
+  window = @window_cut_at(key.node, observed)
   version = cluster.history(key).version_at(max(@at, window.through))
 
   var found = Read { window, version, recheck: none }
@@ -359,7 +360,7 @@ pub fn Transaction.scan(edit self, prefix: Prefix, edit cluster: Cluster) -> Dou
   var doubt: Doubt? = none
   if @newest_in_doubt(covered, cluster) is some(newest) {
     node = newest.key.node
-    window = @window_through(node, @observed.get(node) else cluster.latest_on(node))
+    window = @window_cut_at(node, @observed.get(node) else cluster.latest_on(node))
     doubt = Doubt { key: newest.key, window, recheck: @advance(newest.at, edit cluster) }
   }
 
@@ -472,7 +473,7 @@ pub fn Transaction.write(edit self, key: Key, take value: Text?) {
 
 // Advances to a new timestamp and applies the writes there, unless the recheck finds a change.
 pub fn Transaction.commit(edit self, edit cluster: Cluster) -> Recheck {
-  claim @limit == old @limit and identical(@observed, old @observed)
+  claim @skew_bound == old @skew_bound and identical(@observed, old @observed)
   claim succeeds == @can_commit(old cluster)
 
   // Rules 2 and 4: it commits just if all that it read is unchanged, and then with all its writes.
@@ -658,7 +659,7 @@ fn Transaction.first_change_under(
 pub fn Transaction.restart(edit self, at: Timestamp) {
   require at > @at
   claim @at == at and @reads.is_empty() and @writes.is_empty()
-  claim @limit == old @limit and identical(@observed, old @observed)
+  claim @skew_bound == old @skew_bound and identical(@observed, old @observed)
 
   @at = at
   @reads.clear()

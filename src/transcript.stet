@@ -46,11 +46,18 @@ fn windows_text(transaction: Transaction, cluster: Cluster) -> Text {
   windows.join(", ")
 }
 
-pub fn Transcript.window_left(edit self, transaction: Transaction, cluster: Cluster) {
+// The window on each node, after a step of the transaction's own.
+pub fn Transcript.windows(edit self, transaction: Transaction, cluster: Cluster) {
   @say("window: {windows_text(transaction, cluster)}")
 }
 
-pub fn Transcript.window_of(edit self, name: Str, transaction: Transaction, cluster: Cluster) {
+// The same, after a step that affects every open transaction.
+pub fn Transcript.windows_with_name(
+  edit self,
+  name: Str,
+  transaction: Transaction,
+  cluster: Cluster,
+) {
   @say("{name}'s window: {windows_text(transaction, cluster)}")
 }
 
@@ -63,8 +70,8 @@ pub fn Transcript.in_doubt(edit self, key: Key, at: Timestamp, window: Window) {
 }
 
 pub fn Transcript.ignored(edit self, key: Key, at: Timestamp, transaction: Transaction) {
-  reason = if at > transaction.limit {
-    "it's past the skew limit, {transaction.limit}"
+  reason = if at > transaction.skew_bound {
+    "it's past the skew limit, {transaction.skew_bound}"
   } else {
     "it was written after the first visit to {key.node}"
   }
