@@ -9,21 +9,20 @@
 // clocks were before, so it never rules out a commit that the transaction was owed when it began.
 import ./cluster { Cluster, NodeDown }
 import ./history { Version, is_newest }
-import ./names { Names }
 import ./prefix { Prefix, Scope, covers_a_key_on_each_node }
 import ./record { Commit, Key }
 import ./timestamp { Millis, Timestamp, end_of }
+import ./writes { Writes }
 
 pub type Transaction {
   pub readonly gateway: Text,  // the node where it began
   pub readonly first: Timestamp,
   pub readonly at: Timestamp,
-  pub readonly skew_bound: Timestamp,            // `first` plus the skew limit
-  pub readonly observed: Map<Text, Timestamp>,   // each node's latest timestamp at the first visit
-  pub readonly reads: Set<Scope> = Set(),        // in the order that they were first made
-  nodes_read: Set<Text> = Set(),                 // the nodes of those reads, in the same order
-  pub readonly writes: Map<Key, Text?> = Map(),  // held at the gateway until it commits
-  written: Map<Text, Names> = Map(),             // the keys of those writes, by node
+  pub readonly skew_bound: Timestamp,           // `first` plus the skew limit
+  pub readonly observed: Map<Text, Timestamp>,  // each node's latest timestamp at the first visit
+  pub readonly reads: Set<Scope> = Set(),       // in the order that they were first made
+  nodes_read: Set<Text> = Set(),                // the nodes of those reads, in the same order
+  pub readonly writes: Writes = Writes(),       // held at the gateway until it commits
 
   // Each node's last commit before it began, if that's later than `first`. It's empty if the skew
   // was over the limit.
@@ -37,9 +36,6 @@ pub type Transaction {
   }
   claim every node in @nodes_read {
     any key: Key { key.node == node and any_covers(@reads, key) }
-  }
-  claim every key: Key {
-    (@written.get(key.node) is some(names) and names.has(key.name)) == @writes.has(key)
   }
 
 spec fn any_covers(scopes: Set<Scope>, key: Key) -> Bool {
@@ -163,7 +159,7 @@ pub spec fn Transaction.has_closed_window(self, scope: Scope, before: Transactio
 pub spec fn Transaction.can_commit(self, cluster: Cluster) -> Bool {
   cluster.nodes.has(@gateway)
     and @can_recheck(cluster)
-    and every key, _ in @writes { cluster.nodes.has(key.node) }
+    and every key, _ in @writes.by_key { cluster.nodes.has(key.node) }
 }
 
 // The versions of this key that rule 1 promises it.
@@ -427,7 +423,7 @@ pub fn Transaction.keys_under(edit self, prefix: Prefix, edit cluster: Cluster) 
   claim cluster.has_only_aged(old cluster)
   claim succeeds == every node in prefix.nodes { (old cluster).nodes.has(node) }
   claim if succeeds {
-    cluster.is_listed_by(result, prefix) and every key, _ in @writes {
+    cluster.is_listed_by(result, prefix) and every key, _ in @writes.by_key {
       if prefix.covers(key) { result.has(key) }
     }
   }
@@ -443,15 +439,7 @@ pub fn Transaction.keys_under(edit self, prefix: Prefix, edit cluster: Cluster) 
       }
     }
 
-    var here = cluster.keys_on(node, prefix.start)
-    if edit @written.get(node) is some(names) {
-      here += names.starting_with(prefix.start).map(name => Key { node, name })
-    }
-
-    prove every key, _ in @writes {
-      if key.node == node and key.name.starts_with(prefix.start) { here.has(key) }
-    }
-
+    var here = cluster.keys_on(node, prefix.start) + @writes.keys_on(node, prefix.start)
     spec found = here
     here.sort()
     here.dedup()
@@ -468,7 +456,7 @@ pub fn Transaction.write(edit self, key: Key, take value: Text?) {
     @writes.get(other) == if other == key { some(old value) } else { (old @writes).get(other) }
   }
 
-  if @writes.put(key, value) is none { @written.get_or_insert(key.node, Names()).add(key.name) }
+  @writes.put(key, value)
 }
 
 // Advances to a new timestamp and applies the writes there, unless the recheck finds a change.
@@ -483,7 +471,7 @@ pub fn Transaction.commit(edit self, edit cluster: Cluster) -> Recheck {
 
   claim if succeeds and result.change is none {
     @at == result.to and every key: Key {
-      cluster.versions(key) == (old cluster).versions_with(key, @at, old @writes)
+      cluster.versions(key) == (old cluster).versions_with(key, @at, old @writes.by_key)
     }
   } else {
     @at == old @at and cluster.has_only_aged(old cluster)
@@ -491,7 +479,7 @@ pub fn Transaction.commit(edit self, edit cluster: Cluster) -> Recheck {
 
   // Rule 4: it lands above every read that its nodes have served.
   claim if succeeds {
-    every key, _ in @writes { result.to > (old cluster).nodes[key.node].latest }
+    every key, _ in @writes.by_key { result.to > (old cluster).nodes[key.node].latest }
   }
 
   // Rule 4: no change to what it read goes unnoticed, however late that change's timestamp is.
@@ -526,7 +514,7 @@ pub fn Transaction.commit(edit self, edit cluster: Cluster) -> Recheck {
     }
   }
 
-  prove every key, _ in @writes {
+  prove every key, _ in @writes.by_key {
     cluster.nodes.get(key.node) is some(node) and node.last_commit < at
   }
 
@@ -534,7 +522,7 @@ pub fn Transaction.commit(edit self, edit cluster: Cluster) -> Recheck {
   prove cluster.has_only_aged(old cluster)
   prove cluster.has_kept_time_since(old cluster)
   prove if (old self).is_sound(old cluster) { @is_sound(cluster) }
-  if recheck.change is none { cluster.apply(Commit { at, writes: @writes }) }
+  if recheck.change is none { cluster.apply(Commit { at, writes: @writes.by_key }) }
   recheck
 }
 
@@ -542,7 +530,7 @@ pub fn Transaction.commit(edit self, edit cluster: Cluster) -> Recheck {
 // read means that after one restart there's no later version left to cause another.
 fn Transaction.highest_involved(self, cluster: Cluster) -> Timestamp {
   claim succeeds
-    == (@can_recheck(cluster) and every key, _ in @writes { cluster.nodes.has(key.node) })
+    == (@can_recheck(cluster) and every key, _ in @writes.by_key { cluster.nodes.has(key.node) })
   claim if succeeds {
     result >= @at and every key: Key {
       if @has_read(key) or @writes.has(key) {
@@ -557,7 +545,7 @@ fn Transaction.highest_involved(self, cluster: Cluster) -> Timestamp {
     cluster.nodes.get(name) is some(node) and node.latest <= highest
   }
 
-  for key, _ in @writes { highest = max(highest, cluster.latest_on(key.node)) }
+  for key, _ in @writes.by_key { highest = max(highest, cluster.latest_on(key.node)) }
   highest
 }
 
@@ -664,6 +652,5 @@ pub fn Transaction.restart(edit self, at: Timestamp) {
   @at = at
   @reads.clear()
   @nodes_read.clear()
-  @writes.clear()
-  @written.clear()
+  @writes = Writes()
 }
