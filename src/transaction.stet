@@ -10,6 +10,7 @@
 import ./cluster { Cluster, NodeDown }
 import ./history { Version, is_newest }
 import ./prefix { Prefix, Scope, covers_a_key_on_each_node }
+import ./reads { Change, Reads }
 import ./record { Commit, Key }
 import ./timestamp { Millis, Timestamp, end_of }
 import ./writes { Writes }
@@ -20,9 +21,8 @@ pub type Transaction {
   pub readonly at: Timestamp,
   pub readonly skew_bound: Timestamp,           // `first` plus the skew limit
   pub readonly observed: Map<Text, Timestamp>,  // each node's latest timestamp at the first visit
-  pub readonly reads: Set<Scope> = Set(),       // in the order that they were first made
-  nodes_read: Set<Text> = Set(),                // the nodes of those reads, in the same order
-  pub readonly writes: Writes = Writes(),       // held at the gateway until it commits
+  pub readonly reads: Reads = Reads(),
+  pub readonly writes: Writes = Writes(),  // held at the gateway until it commits
 
   // Each node's last commit before it began, if that's later than `first`. It's empty if the skew
   // was over the limit.
@@ -31,28 +31,11 @@ pub type Transaction {
   // The cluster just before it began, unless the skew was over the limit.
   promised: ProofOnly<Cluster?>,
 }
-  claim every key: Key {
-    if any_covers(@reads, key) { @nodes_read.has(key.node) }
-  }
-  claim every node in @nodes_read {
-    any key: Key { key.node == node and any_covers(@reads, key) }
-  }
-
-spec fn any_covers(scopes: Set<Scope>, key: Key) -> Bool {
-  any scope in scopes { scope.covers(key) }
-}
 
 // The timestamps in (after, through].
 pub data Window { after: Timestamp, through: Timestamp }
 
 pub fn Window.is_empty(self) -> Bool { @through <= @after }
-
-// A key that the transaction has read was written again at `at`.
-pub data Change {
-  key: Key,
-  at: Timestamp,
-  prefix: Prefix? = none,  // the one that covered it, if the read was a scan
-}
 
 // An attempt to advance. If it found a change, the transaction stayed put, and has to restart.
 pub data Recheck { from: Timestamp, to: Timestamp, read_count: Int, change: Change? }
@@ -73,7 +56,7 @@ pub fn needs_restart(doubt: Doubt?) -> Bool {
 }
 
 // Whether it has read the key itself, or scanned a prefix that covers it.
-pub spec fn Transaction.has_read(self, key: Key) -> Bool { any_covers(@reads, key) }
+pub spec fn Transaction.has_read(self, key: Key) -> Bool { @reads.covers(key) }
 
 // Whether a version on this node may have been committed before the transaction began.
 pub spec fn Transaction.must_see(self, node: Text, at: Timestamp) -> Bool {
@@ -85,16 +68,8 @@ spec fn Transaction.is_under_any_limit(self, node: Text, at: Timestamp) -> Bool 
   at <= @first or (@owed_through.get(node) is some(last_commit) and at <= last_commit)
 }
 
-spec fn is_unchanged(versions: [Version], from: Timestamp, to: Timestamp) -> Bool {
-  every version in versions { version.at <= from or version.at > to }
-}
-
 pub spec fn Transaction.reads_hold_until(self, to: Timestamp, cluster: Cluster) -> Bool {
-  every key: Key {
-    if @has_read(key) {
-      cluster.nodes.has(key.node) and is_unchanged(cluster.versions(key), @at, to)
-    }
-  }
+  @reads.are_unchanged(@at, to, cluster)
 }
 
 // The key's version as of its timestamp, or none if it hasn't read that key.
@@ -201,7 +176,7 @@ pub fn Transaction.begin(gateway: Str, edit cluster: Cluster) -> Transaction {
     result.first == result.at and result.skew_bound == end_of(result.at.wall + cluster.max_skew)
   }
 
-  claim if succeeds { result.reads.is_empty() and result.writes.is_empty() }
+  claim if succeeds { result.reads.scopes.is_empty() and result.writes.is_empty() }
   claim if succeeds and (old cluster).is_skew_within_limit() {
     every key: Key { result.owed(key) == (old cluster).versions(key) }
   }
@@ -307,7 +282,6 @@ pub fn Transaction.read(edit self, key: Key, edit cluster: Cluster) -> Read {
 
   cluster.witness(key.node, @at)
   @reads.add(:key(key))
-  @nodes_read.add(key.node)
   found
 }
 
@@ -373,7 +347,6 @@ pub fn Transaction.scan(edit self, prefix: Prefix, edit cluster: Cluster) -> Dou
   }
 
   @reads.add(:prefix(prefix))
-  @nodes_read.extend(prefix.nodes)
   doubt
 }
 
@@ -540,8 +513,8 @@ fn Transaction.highest_involved(self, cluster: Cluster) -> Timestamp {
   }
 
   var highest = @at
-  for node in @nodes_read { highest = max(highest, cluster.latest_on(node)) }
-  prove every name in @nodes_read {
+  for node in @reads.nodes { highest = max(highest, cluster.latest_on(node)) }
+  prove every name in @reads.nodes {
     cluster.nodes.get(name) is some(node) and node.latest <= highest
   }
 
@@ -563,94 +536,24 @@ fn Transaction.advance(edit self, to: Timestamp, edit cluster: Cluster) -> Reche
     @at == old @at
   }
 
-  change = @first_change(to, edit cluster)
-  recheck = Recheck { from: @at, to, read_count: @reads.size, change }
+  change = @reads.first_change(@at, to, edit cluster)
+  recheck = Recheck { from: @at, to, read_count: @reads.scopes.size, change }
   if recheck.change is not none { return recheck }
 
-  for node in @nodes_read { cluster.witness(node, to) }
+  for node in @reads.nodes { cluster.witness(node, to) }
 
   @at = to
   recheck
-}
-
-fn Transaction.first_change(self, to: Timestamp, edit cluster: Cluster) -> Change? {
-  claim cluster.has_only_aged(old cluster)
-  claim succeeds == @can_recheck(old cluster)
-  claim if succeeds { (result is none) == @reads_hold_until(to, old cluster) }
-
-  // A restart would read them all again, so they all have to be up even if the first has changed.
-  for node in @nodes_read { cluster.check_up(node) }
-  for scope in @reads {
-    prove if scope is :prefix(prefix) {
-      every node in prefix.nodes { @nodes_read.has(node) }
-    } by {
-      if scope is :prefix(scanned) { covers_a_key_on_each_node(scanned) }
-    }
-
-    match scope {
-      :key(key) => if cluster.history(key).next_change(@at) is some(at) and at <= to {
-        return Change { key, at }
-      }
-      :prefix(prefix) => if @first_change_under(prefix, to, edit cluster) is some(change) {
-        return change
-      }
-    }
-  }
-
-  none
-}
-
-// The earliest change to a covered key between its timestamp and `to`. A tie goes to the first key.
-fn Transaction.first_change_under(
-  self,
-  prefix: Prefix,
-  to: Timestamp,
-  edit cluster: Cluster,
-) -> Change? {
-  claim cluster.has_only_aged(old cluster)
-  claim succeeds == every node in prefix.nodes { (old cluster).nodes.has(node) }
-  claim if succeeds and result is some(change) {
-    prefix.covers(change.key)
-      and @at < change.at <= to
-      and any version in cluster.versions(change.key) { version.at == change.at }
-  }
-
-  claim if succeeds {
-    every key: Key {
-      every version in cluster.versions(key) {
-        if prefix.covers(key) and @at < version.at <= to {
-          result is some(change) and change.at <= version.at
-        }
-      }
-    }
-  }
-
-  var earliest: Change? = none
-  keys = cluster.keys_to_recheck(prefix, @at, to)
-  for done, key in keys {
-    invariant every earlier in keys[..done] {
-      every version in cluster.versions(earlier) {
-        if @at < version.at <= to { earliest is some(change) and change.at <= version.at }
-      }
-    }
-
-    at = cluster.history(key).next_change(@at) else continue
-    if at > to or (earliest is some(found) and found.at <= at) { continue }
-    earliest = Change { key, at, prefix }
-  }
-
-  earliest
 }
 
 // Starts again with nothing read or written. The window's ends stay as they were, since they depend
 // on when the transaction first began, so each restart leaves less in doubt.
 pub fn Transaction.restart(edit self, at: Timestamp) {
   require at > @at
-  claim @at == at and @reads.is_empty() and @writes.is_empty()
+  claim @at == at and @reads.scopes.is_empty() and @writes.is_empty()
   claim @skew_bound == old @skew_bound and identical(@observed, old @observed)
 
   @at = at
-  @reads.clear()
-  @nodes_read.clear()
+  @reads = Reads()
   @writes = Writes()
 }
