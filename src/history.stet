@@ -32,6 +32,13 @@ pub fn History.version_at(self, at: Timestamp) -> Version? {
   @versions.get(@count_through(at) - 1)
 }
 
+// When the key was last written at or before `at`.
+pub fn History.last_change(self, at: Timestamp) -> Timestamp? {
+  claim result == @version_at(at)?.at
+
+  @versions.get(@count_through(at) - 1)?.at
+}
+
 // When the key was first written after `at`.
 pub fn History.next_change(self, at: Timestamp) -> Timestamp? {
   claim if result is some(next) {

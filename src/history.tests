@@ -14,6 +14,13 @@ test "a reader gets the newest version that isn't later than it" {
   expect history.version_at(stamp(each(20, 99))) == Version { at: stamp(20), value: none }
 }
 
+test "the last change is no later" {
+  history = written_then_deleted()
+  expect history.last_change(stamp(9)) is none
+  expect history.last_change(stamp(each(10, 19))) == stamp(10)
+  expect history.last_change(stamp(20)) == stamp(20)
+}
+
 test "the next change is strictly later" {
   history = written_then_deleted()
   expect history.next_change(stamp(9)) == stamp(10)

@@ -1,5 +1,6 @@
 // A script's transaction, with the operations that it repeats when it has to restart.
 import ./cluster { Cluster }
+import ./history { Version }
 import ./missing { MissingSteps }
 import ./prefix { Prefix, Scope }
 import ./record { Key }
@@ -329,6 +330,49 @@ fn Job.delete_all(edit self, keys: [Key], edit out: Transcript) {
   for key in keys { @write(key, none, edit out) }
 }
 
+// What a `get` and a scan share: it makes the read, and explains each first visit and any doubt.
+fn Job.read(edit self, take scope: Scope, edit cluster: Cluster, edit out: Transcript) {
+  claim cluster.has_only_aged(old cluster)
+  claim @transaction.continues(old @transaction, old cluster, cluster)
+  claim @transaction.has_only_advanced(old @transaction, old cluster)
+  claim if fails MustRestart(restart) {
+    @must_restart(restart.at, old scope, cluster)
+  } else if fails {
+    identical(self, old self) and not @transaction.can_read(old scope, cluster)
+  }
+
+  claim every key: Key {
+    @transaction.has_read(key)
+      == ((old @transaction).has_read(key) or ((old scope).covers(key) and succeeds))
+  }
+
+  claim if succeeds {
+    every node in (old scope).nodes() { cluster.nodes.has(node) }
+  }
+
+  found = @transaction.read(scope, edit cluster)
+  for node in found.first_visits { out.first_visit(node, @transaction.observed[node]) }
+
+  doubt = found.doubt else return
+  out.in_doubt(doubt.key, doubt.recheck.to, doubt.window)
+  out.rechecked(@name, doubt.recheck)
+
+  // Restarting at the far end closes this node's window, so each node causes one restart at most.
+  if found.needs_restart() {
+    fail MustRestart { at: @transaction.observed[doubt.key.node] }
+  }
+}
+
+// The version that it sees of a key that it has read. If there's a later one, it says why that's
+// ignored.
+fn Job.version_of(self, key: Key, cluster: Cluster, edit out: Transcript) -> Version? {
+  claim result == cluster.version_at(key, @transaction.at)
+
+  history = cluster.history(key)
+  if history.next_change(@transaction.at) is some(at) { out.ignored(key, at, @transaction) }
+  history.version_at(@transaction.at)
+}
+
 fn Job.get(edit self, key: Key, edit cluster: Cluster, edit out: Transcript) -> Text? {
   claim cluster.has_only_aged(old cluster)
   claim @transaction.continues(old @transaction, old cluster, cluster)
@@ -367,24 +411,10 @@ fn Job.get(edit self, key: Key, edit cluster: Cluster, edit out: Transcript) -> 
     return value
   }
 
-  is_first_visit = not @transaction.observed.has(key.node)
-  found = @transaction.read(key, edit cluster)
-  observed = @transaction.observed[key.node]
-  if is_first_visit { out.first_visit(key.node, observed) }
-  if found.recheck is some(recheck) {
-    out.in_doubt(key, recheck.to, found.window)
-    out.rechecked(@name, recheck)
-  }
-
-  // Restarting at the far end closes this node's window, so each node causes one restart at most.
-  if found.needs_restart() { fail MustRestart { at: observed } }
-
-  if cluster.history(key).next_change(@transaction.at) is some(at) {
-    out.ignored(key, at, @transaction)
-  }
-
-  out.got(key, found.version)
-  (try found.version).value
+  @read(:key(key), edit cluster, edit out)
+  version = @version_of(key, cluster, edit out)
+  out.got(key, version)
+  (try version).value
 }
 
 spec fn Job.has_value(self, key: Key, cluster: Cluster) -> Bool {
@@ -427,17 +457,7 @@ fn Job.scan(edit self, prefix: Prefix, edit cluster: Cluster, edit out: Transcri
     }
   }
 
-  unvisited = prefix.nodes.filter(node => not @transaction.observed.has(node))
-  found = @transaction.scan(prefix, edit cluster)
-  for node in unvisited { out.first_visit(node, @transaction.observed[node]) }
-  if found is some(doubt) {
-    out.in_doubt(doubt.key, doubt.recheck.to, doubt.window)
-    out.rechecked(@name, doubt.recheck)
-    if doubt.recheck.change is not none {
-      fail MustRestart { at: @transaction.observed[doubt.key.node] }
-    }
-  }
-
+  @read(:prefix(prefix), edit cluster, edit out)
   var listed = List<Key>()
   covered = @transaction.keys_under(prefix, edit cluster)
   for done, key in covered {
@@ -470,9 +490,7 @@ fn Job.list(self, key: Key, cluster: Cluster, edit out: Transcript) -> Bool {
     return value is not none
   }
 
-  history = cluster.history(key)
-  if history.next_change(@transaction.at) is some(at) { out.ignored(key, at, @transaction) }
-  version = history.version_at(@transaction.at) else return false
+  version = @version_of(key, cluster, edit out) else return false
   if version.value is not none { out.got(key, version) }
   version.value is not none
 }

@@ -34,3 +34,22 @@ pub spec fn Scope.covers(self, key: Key) -> Bool {
     :prefix(prefix) => prefix.covers(key)
   }
 }
+
+// In the store's order.
+pub fn Scope.nodes(self) -> List<Str> {
+  claim every key: Key {
+    if @covers(key) { result.has(key.node) }
+  }
+
+  claim every node in result {
+    any key: Key { key.node == node and @covers(key) }
+  }
+
+  match self {
+    :key(key) => [key.node]
+    :prefix(prefix) => {
+      proof covers_a_key_on_each_node(prefix)
+      prefix.nodes.map(node => node[..])
+    }
+  }
+}

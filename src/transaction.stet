@@ -8,8 +8,8 @@
 // The limit can change while the transaction is open. A lower one says nothing of how far apart the
 // clocks were before, so it never rules out a commit that the transaction was owed when it began.
 import ./cluster { Cluster, NodeDown }
-import ./history { Version, is_newest }
-import ./prefix { Prefix, Scope, covers_a_key_on_each_node }
+import ./history { Version }
+import ./prefix { Prefix, Scope }
 import ./reads { Change, Reads }
 import ./record { Commit, Key }
 import ./timestamp { Millis, Timestamp, end_of }
@@ -40,19 +40,20 @@ pub fn Window.is_empty(self) -> Bool { @through <= @after }
 // An attempt to advance. If it found a change, the transaction stayed put, and has to restart.
 pub data Recheck { from: Timestamp, to: Timestamp, read_count: Int, change: Change? }
 
-pub data Read {
-  window: Window,  // on the key's node, before the read
-  version: Version?,
-  recheck: Recheck?,  // none unless the version was in doubt
-}
-
-pub fn Read.needs_restart(self) -> Bool { @recheck is some(recheck) and recheck.change is not none }
-
-// A version of this key was inside the window on its node.
+// A version of this key was inside the window on its node, so the transaction tried to advance to
+// it.
 pub data Doubt { key: Key, window: Window, recheck: Recheck }
 
-pub fn needs_restart(doubt: Doubt?) -> Bool {
-  doubt is some(found) and found.recheck.change is not none
+data DoubtfulVersion { key: Key, at: Timestamp }
+
+// What a `get` or a scan came upon.
+pub data Read {
+  first_visits: List<Text>,  // the nodes that the transaction hadn't visited before
+  doubt: Doubt?,
+}
+
+pub fn Read.needs_restart(self) -> Bool {
+  @doubt is some(doubt) and doubt.recheck.change is not none
 }
 
 // Whether it has read the key itself, or scanned a prefix that covers it.
@@ -217,88 +218,40 @@ fn Transaction.widest_window_end(self, node: Str) -> Timestamp {
 
 // Where versions are still in doubt on this node.
 pub fn Transaction.window_on(self, node: Str) -> Window {
-  @window_cut_at(node, @observed.get(node) else @widest_window_end(node))
+  widest = @widest_window_end(node)
+  Window { after: @at, through: min(widest, @observed.get(node) else widest) }
 }
 
-// What its window on this node is, if the first visit finds the node at `observed`.
-fn Transaction.window_cut_at(self, node: Str, observed: Timestamp) -> Window {
+// The window as a read finds it, since a read visits the node if no earlier one has.
+fn Transaction.window_once_visited(self, node: Str, cluster: Cluster) -> Window {
+  observed = @observed.get(node) else cluster.latest_on(node)
   Window { after: @at, through: min(@widest_window_end(node), observed) }
 }
 
-pub fn Transaction.read(edit self, key: Key, edit cluster: Cluster) -> Read {
+// Reads all that the scope covers, including keys that don't exist yet. Afterward, each has the
+// value that it had at the transaction's timestamp. But if the doubt's recheck found a change, it
+// has only visited the nodes, and has to restart.
+pub fn Transaction.read(edit self, take scope: Scope, edit cluster: Cluster) -> Read {
   claim cluster.has_only_aged(old cluster)
   claim if fails { identical(self, old self) }
   claim @continues(old self, old cluster, cluster)
-  claim if (old cluster).nodes.has(key.node) and (old self).can_recheck(old cluster) { succeeds }
+  claim if (old self).can_read(old scope, old cluster) { succeeds }
 
-  // Rule 1, second half: it gets the newest version as of a time that covers all that it must see.
+  // Rule 1: its timestamp reaches each covered version that it must see.
   claim if succeeds and not result.needs_restart() {
-    is_newest(result.version, (old cluster).versions(key), @at)
-      and every version in (old cluster).versions(key) {
-        if (old self).must_see(key.node, version.at) { version.at <= @at }
+    every key: Key {
+      every version in (old cluster).versions(key) {
+        if (old scope).covers(key) and (old self).must_see(key.node, version.at) {
+          version.at <= @at
+        }
       }
-  }
-
-  // Narrowing the window never excuses it from a version that's there already.
-  claim every other: Key {
-    every version in (old cluster).versions(other) {
-      if (old self).must_see(other.node, version.at) { @must_see(other.node, version.at) }
     }
   }
 
-  // Rule 2.
-  claim @has_only_advanced(old self, old cluster)
-  claim every other: Key {
-    @has_read(other)
-      == ((old self).has_read(other) or (other == key and succeeds and not result.needs_restart()))
-  }
-
-  claim if succeeds and not result.needs_restart() {
-    @has_read(key) and cluster.nodes[key.node].latest >= @at
-  }
-
-  // It isn't sent back without a reason.
-  claim if succeeds and result.needs_restart() {
-    result.version is some(doubtful)
-      and cluster.nodes.has(key.node)
-      and @can_recheck(cluster)
-      and @must_see(key.node, doubtful.at)
-      and not (old self).reads_hold_until(doubtful.at, old cluster)
-  }
-
-  latest = cluster.latest_on(key.node)
-  observed = @observed.get(key.node) else latest
-  window = @window_cut_at(key.node, observed)
-  version = cluster.history(key).version_at(max(@at, window.through))
-
-  var found = Read { window, version, recheck: none }
-  if version is some(newest) and newest.at > @at {
-    found.recheck = @advance(newest.at, edit cluster)
-  }
-
-  // This comes after the recheck, since a read that's refused isn't a visit.
-  if not @observed.has(key.node) { @observed[key.node] = observed }
-  if found.needs_restart() { return found }
-
-  cluster.witness(key.node, @at)
-  @reads.add(:key(key))
-  found
-}
-
-// Reads all that the prefix covers, including keys that don't exist yet. If the doubt's recheck
-// found a change, it has only visited the nodes, and has to restart.
-pub fn Transaction.scan(edit self, prefix: Prefix, edit cluster: Cluster) -> Doubt? {
-  claim cluster.has_only_aged(old cluster)
-  claim if fails { identical(self, old self) }
-  claim @continues(old self, old cluster, cluster)
-  claim if (old self).can_read(:prefix(prefix), old cluster) { succeeds }
-
-  // Rule 1, second half: its timestamp covers all that it must see under the prefix.
-  claim if succeeds and not needs_restart(result) {
-    every key: Key {
-      every version in (old cluster).versions(key) {
-        if prefix.covers(key) and (old self).must_see(key.node, version.at) { version.at <= @at }
-      }
+  // Narrowing a window never excuses it from a version that's there already.
+  claim every key: Key {
+    every version in (old cluster).versions(key) {
+      if (old self).must_see(key.node, version.at) { @must_see(key.node, version.at) }
     }
   }
 
@@ -307,17 +260,21 @@ pub fn Transaction.scan(edit self, prefix: Prefix, edit cluster: Cluster) -> Dou
   claim every key: Key {
     @has_read(key)
       == ((old self).has_read(key)
-        or (prefix.covers(key) and succeeds and not needs_restart(result)))
+        or ((old scope).covers(key) and succeeds and not result.needs_restart()))
   }
 
   claim if succeeds {
-    every node in prefix.nodes { cluster.nodes.has(node) and @observed.has(node) }
+    every node in (old scope).nodes() {
+      cluster.nodes.has(node)
+        and @observed.has(node)
+        and (result.needs_restart() or cluster.nodes[node].latest >= @at)
+    }
   }
 
   // It isn't sent back without a reason.
-  claim if succeeds and needs_restart(result) {
-    result is some(doubt)
-      and prefix.covers(doubt.key)
+  claim if succeeds and result.needs_restart() {
+    result.doubt is some(doubt)
+      and (old scope).covers(doubt.key)
       and @can_recheck(cluster)
       and @at == old @at
       and doubt.recheck.to > @at
@@ -325,32 +282,31 @@ pub fn Transaction.scan(edit self, prefix: Prefix, edit cluster: Cluster) -> Dou
       and not (old self).reads_hold_until(doubt.recheck.to, old cluster)
   }
 
-  proof covers_a_key_on_each_node(prefix)
-  covered = cluster.keys_under(prefix)
   var doubt: Doubt? = none
-  if @newest_in_doubt(covered, cluster) is some(newest) {
-    node = newest.key.node
-    window = @window_cut_at(node, @observed.get(node) else cluster.latest_on(node))
+  if @newest_in_doubt(scope, edit cluster) is some(newest) {
+    window = @window_once_visited(newest.key.node, cluster)
     doubt = Doubt { key: newest.key, window, recheck: @advance(newest.at, edit cluster) }
   }
 
-  // This comes after the recheck, since a scan that's refused isn't a visit.
-  @visit(prefix.nodes, cluster)
-  if needs_restart(doubt) { return doubt }
+  // This comes after the recheck, since a read that's refused isn't a visit.
+  nodes = scope.nodes()
+  found = Read { first_visits: @visit(nodes, cluster), doubt }
+  if found.needs_restart() { return found }
 
   spec visited = cluster
-  for done, node in prefix.nodes {
+  for done, node in nodes {
     invariant cluster.has_only_aged(visited) and cluster.has_only_aged(old cluster)
-    invariant every earlier in prefix.nodes[..done] { cluster.has_reached(earlier, @at) }
+    invariant every earlier in nodes[..done] { cluster.has_reached(earlier, @at) }
 
     cluster.witness(node, @at)
   }
 
-  @reads.add(:prefix(prefix))
-  doubt
+  @reads.add(scope)
+  found
 }
 
-fn Transaction.visit(edit self, nodes: [Text], cluster: Cluster) {
+// Returns the nodes for which this was the first visit.
+fn Transaction.visit(edit self, nodes: [Str], cluster: Cluster) -> List<Text> {
   proved require every node in nodes { cluster.nodes.has(node) }
   claim every node: Text {
     @observed.get(node)
@@ -361,34 +317,61 @@ fn Transaction.visit(edit self, nodes: [Text], cluster: Cluster) {
       }
   }
 
+  var first_visits = List<Text>()
   for node in nodes {
-    if not @observed.has(node) { @observed[node] = cluster.nodes[node].latest }
+    if @observed.has(node) { continue }
+    @observed[node] = cluster.nodes[node].latest
+    first_visits.push(node)
   }
+
+  first_visits
 }
 
-// The newest version of these keys that's inside its own node's window. A tie goes to the first
-// key.
-fn Transaction.newest_in_doubt(self, keys: [Key], cluster: Cluster) -> Change? {
-  claim if result is some(newest) {
-    keys.has(newest.key)
+// The newest covered version that's inside its own node's window. A tie goes to the first key.
+fn Transaction.newest_in_doubt(self, scope: Scope, edit cluster: Cluster) -> DoubtfulVersion? {
+  claim cluster.has_only_aged(old cluster)
+  claim succeeds == every node in scope.nodes() { (old cluster).nodes.has(node) }
+  claim if succeeds and result is some(newest) {
+    scope.covers(newest.key)
       and newest.at > @at
       and @must_see(newest.key.node, newest.at)
       and any version in cluster.versions(newest.key) { version.at == newest.at }
   }
 
-  claim every key in keys {
-    every version in cluster.versions(key) {
-      if @must_see(key.node, version.at) { version.at <= (result?.at else @at) }
+  claim if succeeds {
+    every key: Key {
+      every version in cluster.versions(key) {
+        if scope.covers(key) and @must_see(key.node, version.at) {
+          version.at <= (result?.at else @at)
+        }
+      }
     }
   }
 
-  var newest: Change? = none
-  for key in keys {
-    version = cluster.history(key).version_at(@window_on(key.node).through) else continue
-    if version.at > (newest?.at else @at) { newest = Change { key, at: version.at } }
-  }
+  match scope {
+    :key(key) => {
+      cluster.check_up(key.node)
+      at = try @newest_in_window(key, cluster)
+      DoubtfulVersion { key, at }
+    }
+    :prefix(prefix) => {
+      var newest: DoubtfulVersion? = none
+      for key in cluster.keys_under(prefix) {
+        at = @newest_in_window(key, cluster) else continue
+        if at > (newest?.at else @at) { newest = DoubtfulVersion { key, at } }
+      }
 
-  newest
+      newest
+    }
+  }
+}
+
+// When the key was last written inside the window on its node.
+fn Transaction.newest_in_window(self, key: Key, cluster: Cluster) -> Timestamp? {
+  window = @window_on(key.node)
+  if window.is_empty() { return none }
+  at = try cluster.history(key).last_change(window.through)
+  if at > window.after { at } else { none }
 }
 
 // The covered keys that have a version or that it has written, in `show`'s order.

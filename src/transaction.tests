@@ -13,11 +13,25 @@ fn plant(edit cluster: Cluster, key: Key, at: Timestamp) {
   cluster.apply(Commit { at, writes: Map.of_pairs([(key, some("planted"))]) })
 }
 
+fn Transaction.get(edit self, key: Key, edit cluster: Cluster) -> Read {
+  @read(:key(key), edit cluster)
+}
+
+fn Transaction.scan(edit self, prefix: Prefix, edit cluster: Cluster) -> Read {
+  @read(:prefix(prefix), edit cluster)
+}
+
+// Reads the key, which mustn't cause a restart, and returns the version that it then sees.
+fn Transaction.version_of(edit self, key: Key, edit cluster: Cluster) -> Version? {
+  expect not @get(key, edit cluster).needs_restart()
+  cluster.history(key).version_at(@at)
+}
+
 test "a version at the very end of the window is seen" {
   var cluster = skewed_cluster(10)
   plant(edit cluster, b_x, stamp(1010, 99))
   var reader = Transaction.begin("a", edit cluster)
-  expect reader.read(b_x, edit cluster).version?.at == stamp(1010, 99)
+  expect reader.version_of(b_x, edit cluster)?.at == stamp(1010, 99)
   expect reader.at == stamp(1010, 99) and reader.window_on("b").is_empty()
 }
 
@@ -25,15 +39,15 @@ test "a version just past the window is missed, as it may be once skew is over t
   var cluster = skewed_cluster(11)
   plant(edit cluster, b_x, stamp(1011))
   var reader = Transaction.begin("a", edit cluster)
-  expect reader.read(b_x, edit cluster).version is none and reader.at == stamp(1000)
+  expect reader.version_of(b_x, edit cluster) is none and reader.at == stamp(1000)
 }
 
 test "a version that's written after the first visit isn't in doubt" {
   var cluster = skewed_cluster(8)
   var reader = Transaction.begin("a", edit cluster)
-  _ = reader.read(Key { node: "b", name: "other" }, edit cluster)
+  _ = reader.get(Key { node: "b", name: "other" }, edit cluster)
   plant(edit cluster, b_x, stamp(1008))
-  expect reader.read(b_x, edit cluster).version is none and reader.at == stamp(1000)
+  expect reader.version_of(b_x, edit cluster) is none and reader.at == stamp(1000)
 }
 
 test "an advance is refused just if an earlier read changed at or before the new timestamp" {
@@ -41,11 +55,11 @@ test "an advance is refused just if an earlier read changed at or before the new
   var cluster = skewed_cluster(8)
   plant(edit cluster, b_x, stamp(1005))
   var reader = Transaction.begin("a", edit cluster)
-  _ = reader.read(a_x, edit cluster)
+  _ = reader.get(a_x, edit cluster)
   plant(edit cluster, a_x, changed_at)
 
   must_restart = changed_at != stamp(1005, 1)
-  expect reader.read(b_x, edit cluster).needs_restart() == must_restart
+  expect reader.get(b_x, edit cluster).needs_restart() == must_restart
   expect reader.at == stamp(if must_restart { 1000 } else { 1005 })
 }
 
@@ -53,16 +67,16 @@ test "an earlier read that can't be rechecked stops an advance" {
   var cluster = skewed_cluster(8)
   plant(edit cluster, b_x, stamp(1005))
   var reader = Transaction.begin("c", edit cluster)
-  _ = reader.read(a_x, edit cluster)
+  _ = reader.get(a_x, edit cluster)
   cluster.kill("a")
-  expect reader.read(b_x, edit cluster) fails NodeDown { node: "a" }
+  expect reader.get(b_x, edit cluster) fails NodeDown { node: "a" }
   expect reader.at == stamp(1000)
 }
 
 test "a commit lands on all its nodes, above a read from a fast clock" {
   var cluster = skewed_cluster(8)
   var writer = Transaction.begin("c", edit cluster), reader = Transaction.begin("b", edit cluster)
-  _ = reader.read(a_x, edit cluster)
+  _ = reader.get(a_x, edit cluster)
   for key in [a_x, c_x] { writer.write(key, "new") }
   expect writer.commit(edit cluster).change is none
 
@@ -71,15 +85,15 @@ test "a commit lands on all its nodes, above a read from a fast clock" {
   }
 
   // The reader's old answer stands. On c the commit is in doubt, and it mustn't see only that half.
-  expect reader.read(a_x, edit cluster).version is none
-  expect reader.read(c_x, edit cluster).needs_restart()
+  expect reader.version_of(a_x, edit cluster) is none
+  expect reader.get(c_x, edit cluster).needs_restart()
 }
 
 test "of two that each write what the other read, the second has to restart" {
   var cluster = skewed_cluster(each(-8, 0, 8))
   var first = Transaction.begin("a", edit cluster), second = Transaction.begin("b", edit cluster)
-  _ = first.read(a_x, edit cluster)
-  _ = second.read(b_x, edit cluster)
+  _ = first.get(a_x, edit cluster)
+  _ = second.get(b_x, edit cluster)
   first.write(b_x, "first")
   second.write(a_x, "second")
 
@@ -104,7 +118,7 @@ test "a scan doubts the newest covered version that's inside its own node's wind
   plant(edit cluster, b_x, stamp(1003))
   plant(edit cluster, c_x, stamp(1005))
   plant(edit cluster, Key { node: "c", name: "y" }, stamp(1007))
-  doubt = reader.scan(everywhere("x"), edit cluster) else panic("nothing was in doubt")
+  doubt = reader.scan(everywhere("x"), edit cluster).doubt else panic("nothing was in doubt")
   expect doubt.key == c_x and doubt.window == Window { after: stamp(1000), through: stamp(1007) }
   expect reader.at == stamp(1005)
 }
@@ -113,7 +127,7 @@ test "a recheck names the first-made read that changed, and a prefix's earliest 
   var cluster = skewed_cluster(8)
   var reader = Transaction.begin("a", edit cluster)
   _ = reader.scan(on("a", ""), edit cluster)
-  _ = reader.read(c_x, edit cluster)
+  _ = reader.get(c_x, edit cluster)
   plant(edit cluster, c_x, stamp(1001))
   plant(edit cluster, a_y, stamp(1002))
   plant(edit cluster, a_x, stamp(1003))
@@ -143,8 +157,7 @@ test "a prefix has changed just if a covered key has, at or before the new times
   var reader = Transaction.begin("a", edit cluster)
   _ = reader.scan(on("a", "x"), edit cluster)
   plant(edit cluster, key, changed_at)
-  expect reader.read(b_x, edit cluster).needs_restart()
-    == (key == a_x and changed_at == stamp(1005))
+  expect reader.get(b_x, edit cluster).needs_restart() == (key == a_x and changed_at == stamp(1005))
 }
 
 test "nothing commits beneath a scan, even on a node where it found nothing" {
@@ -159,7 +172,7 @@ test "a scan that's refused visits no node, whether it needs its own or an earli
   var cluster = skewed_cluster(8)
   plant(edit cluster, b_x, stamp(1005))
   var reader = Transaction.begin("a", edit cluster)
-  _ = reader.read(c_x, edit cluster)
+  _ = reader.get(c_x, edit cluster)
   cluster.kill("c")
   expect reader.scan(each(everywhere("y"), on("b", "x")), edit cluster) fails NodeDown { node: "c" }
   expect reader.observed.keys() == ["a", "c"] and reader.at == stamp(1000)
