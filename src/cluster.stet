@@ -2,9 +2,9 @@
 import ./clocks { Clocks }
 import ./history { History, Version, is_newest }
 import ./node { Node }
-import ./prefix { Prefix }
+import ./prefix { Prefix, Scope }
 import ./record { Commit, Key, Record }
-import ./timestamp { Millis, Timestamp }
+import ./timestamp { Millis, Timestamp, Window }
 
 // Where a new store's clocks start. It isn't 0, so that a script can begin by setting one back.
 const first_reading = 1000
@@ -187,79 +187,53 @@ pub fn Cluster.last_commits_after(self, at: Timestamp) -> Map<Text, Timestamp> {
 pub fn Cluster.history(self, key: Key) -> read History { @nodes[key.node].history(key) }
 
 // Whether these keys are all covered, and include every covered key that has a version.
-pub spec fn Cluster.is_listed_by(self, keys: [Key], prefix: Prefix) -> Bool {
-  (every key in keys { prefix.covers(key) }) and every key: Key {
-    if prefix.covers(key) { keys.has(key) or @versions(key).is_empty() }
+pub spec fn Cluster.is_listed_by(self, keys: [Key], scope: Scope) -> Bool {
+  (every key in keys { scope.covers(key) }) and every key: Key {
+    if scope.covers(key) { keys.has(key) or @versions(key).is_empty() }
   }
 }
 
-// The covered keys that have a version, in `show`'s order.
-pub fn Cluster.keys_under(edit self, prefix: Prefix) -> List<Key> {
-  claim @has_only_aged(old self)
-  claim succeeds == every node in prefix.nodes { (old @nodes).has(node) }
-  claim if succeeds { @is_listed_by(result, prefix) }
-
-  var keys = List<Key>()
-  for node in prefix.nodes { keys += @keys_on(node, prefix.start) }
-  keys
-}
-
-pub fn Cluster.keys_on(edit self, node: Str, start: Str) -> List<Key> {
-  claim @has_only_aged(old self)
-  claim succeeds == (old @nodes).has(node)
-  claim if succeeds {
-    every key in result { key.node == node and key.name.starts_with(start) }
-  }
-
-  claim if succeeds {
-    every key: Key {
-      if key.node == node and key.name.starts_with(start) {
-        result.has(key) or @versions(key).is_empty()
-      }
-    }
-  }
-
-  @check_up(node)
-  @nodes[node].keys_starting_with(start)
-}
-
-// Covered keys, in `show`'s order, including all that have a version in (after, through].
-pub fn Cluster.keys_to_recheck(
-  edit self,
-  prefix: Prefix,
-  after: Timestamp,
-  through: Timestamp,
-) -> List<Key> {
+// The covered keys that have a version, in `show`'s order. To save time, a caller that only needs
+// those with a version in some window can give it. Then others may be left out, and a key may be
+// repeated.
+pub fn Cluster.keys_under(edit self, prefix: Prefix, changed_in: Window? = none) -> List<Key> {
   claim @has_only_aged(old self)
   claim succeeds == every node in prefix.nodes { (old @nodes).has(node) }
   claim if succeeds {
     (every key in result { prefix.covers(key) }) and every key: Key {
-      every version in @versions(key) {
-        if prefix.covers(key) and after < version.at <= through { result.has(key) }
-      }
+      if prefix.covers(key) and @has_version(key, changed_in) { result.has(key) }
     }
   }
 
   var keys = List<Key>()
-  for done, node in prefix.nodes {
+  for done, name in prefix.nodes {
     invariant @has_only_aged(old self)
     invariant every earlier in prefix.nodes[..done] { @nodes.has(earlier) }
     invariant every key in keys { prefix.covers(key) }
     invariant every key: Key {
-      every version in (old self).versions(key) {
-        if prefix.nodes[..done].has(key.node)
-            and key.name.starts_with(prefix.start)
-            and after < version.at <= through {
-          keys.has(key)
-        }
+      if prefix.nodes[..done].has(key.node)
+          and key.name.starts_with(prefix.start)
+          and (old self).has_version(key, changed_in) {
+        keys.has(key)
       }
     }
 
-    @check_up(node)
-    keys += @nodes[node].keys_to_recheck(prefix.start, after, through)
+    @check_up(name)
+    edit node = @nodes[name]
+    keys += match changed_in {
+      some(window) => node.keys_to_recheck(prefix.start, window.after, window.through)
+      none => node.keys_starting_with(prefix.start)
+    }
   }
 
   keys
+}
+
+// Whether the key has a version, inside the window if there is one.
+pub spec fn Cluster.has_version(self, key: Key, inside: Window?) -> Bool {
+  any version in @versions(key) {
+    if inside is some(window) { window.after < version.at <= window.through }
+  }
 }
 
 pub fn Cluster.move_clocks(edit self, nodes: [Text], by: Int) { @clocks = @clocks.moved(nodes, by) }

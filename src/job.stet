@@ -331,7 +331,14 @@ fn Job.delete_all(edit self, keys: [Key], edit out: Transcript) {
 }
 
 // What a `get` and a scan share: it makes the read, and explains each first visit and any doubt.
-fn Job.read(edit self, take scope: Scope, edit cluster: Cluster, edit out: Transcript) {
+fn Job.read(
+  edit self,
+  take scope: Scope,
+  keys: [Key],
+  edit cluster: Cluster,
+  edit out: Transcript,
+) {
+  proved require cluster.is_listed_by(keys, scope)
   claim cluster.has_only_aged(old cluster)
   claim @transaction.continues(old @transaction, old cluster, cluster)
   claim @transaction.has_only_advanced(old @transaction, old cluster)
@@ -350,7 +357,7 @@ fn Job.read(edit self, take scope: Scope, edit cluster: Cluster, edit out: Trans
     every node in (old scope).nodes() { cluster.nodes.has(node) }
   }
 
-  found = @transaction.read(scope, edit cluster)
+  found = @transaction.read(scope, keys, edit cluster)
   for node in found.first_visits { out.first_visit(node, @transaction.observed[node]) }
 
   doubt = found.doubt else return
@@ -411,7 +418,7 @@ fn Job.get(edit self, key: Key, edit cluster: Cluster, edit out: Transcript) -> 
     return value
   }
 
-  @read(:key(key), edit cluster, edit out)
+  @read(:key(key), [key], edit cluster, edit out)
   version = @version_of(key, cluster, edit out)
   out.got(key, version)
   (try version).value
@@ -457,9 +464,11 @@ fn Job.scan(edit self, prefix: Prefix, edit cluster: Cluster, edit out: Transcri
     }
   }
 
-  @read(:prefix(prefix), edit cluster, edit out)
+  var covered = cluster.keys_under(prefix)
+  @read(:prefix(prefix), covered, edit cluster, edit out)
+  @transaction.merge_writes_into(edit covered, prefix)
+
   var listed = List<Key>()
-  covered = @transaction.keys_under(prefix, edit cluster)
   for done, key in covered {
     invariant every other: Key {
       listed.has(other) == (covered[..done].has(other) and @has_value(other, cluster))

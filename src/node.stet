@@ -106,7 +106,8 @@ pub fn Node.keys_starting_with(edit self, start: Str) -> List<Key> {
 }
 
 // Keys with this start, in order, including all that have a version in (after, through]. It goes by
-// whichever are fewer: the keys with that start, or the versions in that interval.
+// whichever are fewer: the keys with that start, which may not all have changed, or the versions in
+// that interval, which give a key once for each time that it was written.
 pub fn Node.keys_to_recheck(
   edit self,
   start: Str,

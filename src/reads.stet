@@ -3,7 +3,7 @@ import ./cluster { Cluster }
 import ./history { Version }
 import ./prefix { Prefix, Scope, covers_a_key_on_each_node }
 import ./record { Key }
-import ./timestamp { Timestamp }
+import ./timestamp { Timestamp, Window }
 
 pub type Reads {
   pub readonly scopes: Set<Scope> = Set(),  // in the order that they were first read
@@ -130,7 +130,7 @@ fn first_change_under(
   }
 
   var earliest: Change? = none
-  keys = cluster.keys_to_recheck(prefix, after, through)
+  keys = cluster.keys_under(prefix, changed_in: Window { after, through })
   for done, key in keys {
     invariant every earlier in keys[..done] {
       every version in cluster.versions(earlier) {

@@ -32,3 +32,8 @@ pub fn Timestamp.next(self, reading: Millis) -> Timestamp {
   if reading > @wall { return Timestamp { wall: reading, count: 0 } }
   Timestamp { wall: @wall, count: @count + 1 }
 }
+
+// The timestamps in (after, through].
+pub data Window { after: Timestamp, through: Timestamp }
+
+pub fn Window.is_empty(self) -> Bool { @through <= @after }

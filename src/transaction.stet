@@ -12,7 +12,7 @@ import ./history { Version }
 import ./prefix { Prefix, Scope }
 import ./reads { Change, Reads }
 import ./record { Commit, Key }
-import ./timestamp { Millis, Timestamp, end_of }
+import ./timestamp { Millis, Timestamp, Window, end_of }
 import ./writes { Writes }
 
 pub type Transaction {
@@ -31,11 +31,6 @@ pub type Transaction {
   // The cluster just before it began, unless the skew was over the limit.
   promised: ProofOnly<Cluster?>,
 }
-
-// The timestamps in (after, through].
-pub data Window { after: Timestamp, through: Timestamp }
-
-pub fn Window.is_empty(self) -> Bool { @through <= @after }
 
 // An attempt to advance. If it found a change, the transaction stayed put, and has to restart.
 pub data Recheck { from: Timestamp, to: Timestamp, read_count: Int, change: Change? }
@@ -228,10 +223,11 @@ fn Transaction.window_once_visited(self, node: Str, cluster: Cluster) -> Window 
   Window { after: @at, through: min(@widest_window_end(node), observed) }
 }
 
-// Reads all that the scope covers, including keys that don't exist yet. Afterward, each has the
-// value that it had at the transaction's timestamp. But if the doubt's recheck found a change, it
-// has only visited the nodes, and has to restart.
-pub fn Transaction.read(edit self, take scope: Scope, edit cluster: Cluster) -> Read {
+// Reads all that the scope covers, including keys that don't exist yet. `keys` lists those that do.
+// Afterward, it sees each as of its timestamp. But if the doubt's recheck found a change, it has
+// only visited the nodes, and has to restart.
+pub fn Transaction.read(edit self, take scope: Scope, keys: [Key], edit cluster: Cluster) -> Read {
+  proved require cluster.is_listed_by(keys, scope)
   claim cluster.has_only_aged(old cluster)
   claim if fails { identical(self, old self) }
   claim @continues(old self, old cluster, cluster)
@@ -282,14 +278,16 @@ pub fn Transaction.read(edit self, take scope: Scope, edit cluster: Cluster) -> 
       and not (old self).reads_hold_until(doubt.recheck.to, old cluster)
   }
 
+  nodes = scope.nodes()
+  for node in nodes { cluster.check_up(node) }
+
   var doubt: Doubt? = none
-  if @newest_in_doubt(scope, edit cluster) is some(newest) {
+  if @newest_in_doubt(keys, cluster) is some(newest) {
     window = @window_once_visited(newest.key.node, cluster)
     doubt = Doubt { key: newest.key, window, recheck: @advance(newest.at, edit cluster) }
   }
 
   // This comes after the recheck, since a read that's refused isn't a visit.
-  nodes = scope.nodes()
   found = Read { first_visits: @visit(nodes, cluster), doubt }
   if found.needs_restart() { return found }
 
@@ -327,83 +325,35 @@ fn Transaction.visit(edit self, nodes: [Str], cluster: Cluster) -> List<Text> {
   first_visits
 }
 
-// The newest covered version that's inside its own node's window. A tie goes to the first key.
-fn Transaction.newest_in_doubt(self, scope: Scope, edit cluster: Cluster) -> DoubtfulVersion? {
-  claim cluster.has_only_aged(old cluster)
-  claim succeeds == every node in scope.nodes() { (old cluster).nodes.has(node) }
-  claim if succeeds and result is some(newest) {
-    scope.covers(newest.key)
+// The newest version of these keys that's inside its own node's window. A tie goes to the first
+// key.
+fn Transaction.newest_in_doubt(self, keys: [Key], cluster: Cluster) -> DoubtfulVersion? {
+  claim if result is some(newest) {
+    keys.has(newest.key)
       and newest.at > @at
       and @must_see(newest.key.node, newest.at)
       and any version in cluster.versions(newest.key) { version.at == newest.at }
   }
 
-  claim if succeeds {
-    every key: Key {
-      every version in cluster.versions(key) {
-        if scope.covers(key) and @must_see(key.node, version.at) {
-          version.at <= (result?.at else @at)
-        }
-      }
+  claim every key in keys {
+    every version in cluster.versions(key) {
+      if @must_see(key.node, version.at) { version.at <= (result?.at else @at) }
     }
   }
 
-  match scope {
-    :key(key) => {
-      cluster.check_up(key.node)
-      at = try @newest_in_window(key, cluster)
-      DoubtfulVersion { key, at }
-    }
-    :prefix(prefix) => {
-      var newest: DoubtfulVersion? = none
-      for key in cluster.keys_under(prefix) {
-        at = @newest_in_window(key, cluster) else continue
-        if at > (newest?.at else @at) { newest = DoubtfulVersion { key, at } }
-      }
-
-      newest
-    }
+  var newest: DoubtfulVersion? = none
+  for key in keys {
+    window = @window_on(key.node)
+    if window.is_empty() { continue }
+    at = cluster.history(key).last_change(window.through) else continue
+    if at > (newest?.at else @at) { newest = DoubtfulVersion { key, at } }
   }
+
+  newest
 }
 
-// When the key was last written inside the window on its node.
-fn Transaction.newest_in_window(self, key: Key, cluster: Cluster) -> Timestamp? {
-  window = @window_on(key.node)
-  if window.is_empty() { return none }
-  at = try cluster.history(key).last_change(window.through)
-  if at > window.after { at } else { none }
-}
-
-// The covered keys that have a version or that it has written, in `show`'s order.
-pub fn Transaction.keys_under(edit self, prefix: Prefix, edit cluster: Cluster) -> List<Key> {
-  claim cluster.has_only_aged(old cluster)
-  claim succeeds == every node in prefix.nodes { (old cluster).nodes.has(node) }
-  claim if succeeds {
-    cluster.is_listed_by(result, prefix) and every key, _ in @writes.by_key {
-      if prefix.covers(key) { result.has(key) }
-    }
-  }
-
-  var keys = List<Key>()
-  for done, node in prefix.nodes {
-    invariant cluster.has_only_aged(old cluster)
-    invariant every earlier in prefix.nodes[..done] { cluster.nodes.has(earlier) }
-    invariant every key in keys { prefix.covers(key) }
-    invariant every key: Key {
-      if prefix.nodes[..done].has(key.node) and key.name.starts_with(prefix.start) {
-        keys.has(key) or ((old cluster).versions(key).is_empty() and not @writes.has(key))
-      }
-    }
-
-    var here = cluster.keys_on(node, prefix.start) + @writes.keys_on(node, prefix.start)
-    spec found = here
-    here.sort()
-    here.dedup()
-    prove every key: Key { here.has(key) == found.has(key) }
-    keys += here
-  }
-
-  keys
+pub fn Transaction.merge_writes_into(edit self, edit keys: List<Key>, prefix: Prefix) {
+  @writes.merge_into(edit keys, prefix)
 }
 
 // A write with no value deletes the key.

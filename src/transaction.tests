@@ -14,11 +14,12 @@ fn plant(edit cluster: Cluster, key: Key, at: Timestamp) {
 }
 
 fn Transaction.get(edit self, key: Key, edit cluster: Cluster) -> Read {
-  @read(:key(key), edit cluster)
+  @read(:key(key), [key], edit cluster)
 }
 
 fn Transaction.scan(edit self, prefix: Prefix, edit cluster: Cluster) -> Read {
-  @read(:prefix(prefix), edit cluster)
+  keys = cluster.keys_under(prefix)
+  @read(:prefix(prefix), keys, edit cluster)
 }
 
 // Reads the key, which mustn't cause a restart, and returns the version that it then sees.

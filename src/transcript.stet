@@ -4,8 +4,8 @@ import ./cluster { Cluster }
 import ./history { Version }
 import ./prefix { Prefix }
 import ./record { Key }
-import ./timestamp { Timestamp }
-import ./transaction { Recheck, Transaction, Window }
+import ./timestamp { Timestamp, Window }
+import ./transaction { Recheck, Transaction }
 
 pub type Transcript { pub readonly text: Text = "" }
 

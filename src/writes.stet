@@ -1,5 +1,6 @@
 // What a transaction has written and has yet to commit, with an index for its own scans.
 import ./names { Names }
+import ./prefix { Prefix }
 import ./record { Key }
 
 // It's none for a deletion.
@@ -29,23 +30,21 @@ pub fn Writes.put(edit self, key: Key, take value: NewValue) {
   if @by_key.put(key, value) is none { @names.get_or_insert(key.node, Names()).add(key.name) }
 }
 
-// The keys that were written on this node and have this start, in order.
-pub fn Writes.keys_on(edit self, node: Str, start: Str) -> List<Key> {
+// Adds the keys that were written under the prefix to a list of its keys, which stays in `show`'s
+// order and has each key once.
+pub fn Writes.merge_into(edit self, edit keys: List<Key>, prefix: Prefix) {
   claim every key: Key {
-    result.has(key) == (@has(key) and key.node == node and key.name.starts_with(start))
+    keys.has(key) == ((old keys).has(key) or (prefix.covers(key) and @has(key)))
   }
 
-  edit names = @names.get(node) else return []
-  names.starting_with(start).map(name => Key { node, name })
-}
-
-test "a key is listed once, on its own node, whether it was put or deleted" {
-  var writes = Writes()
-  x = Key { node: "a", name: "x" }
-  xy = Key { node: "a", name: "xy" }
-  for key in [xy, x, x, Key { node: "a", name: "y" }, Key { node: "b", name: "x" }] {
-    writes.put(key, each(some("v"), none))
+  old_size = keys.size
+  for node in prefix.nodes {
+    edit names = @names.get(node) else continue
+    keys += names.starting_with(prefix.start).map(name => Key { node, name })
   }
 
-  expect writes.keys_on("a", "x") == [x, xy] and writes.keys_on("c", "").is_empty()
+  if keys.size == old_size { return }
+  nodes = Set.of(prefix.nodes)
+  keys.sort_by(key => (nodes.position(key.node) else panic("each key is covered"), key.name[..]))
+  keys.dedup()
 }
