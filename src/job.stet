@@ -93,7 +93,7 @@ pub fn Job.perform(edit self, operation: Operation, edit cluster: Cluster, edit 
     @transaction.has_only_advanced(old @transaction, old cluster)
   }
 
-  // A restart closes the window on the node that caused it.
+  // If it restarts, a window that was open on one of the operation's nodes is now closed.
   claim if Transcript.restarted called {
     @transaction.has_closed_window(operation.scope(), old @transaction)
   }
@@ -158,7 +158,38 @@ pub fn Job.commit(edit self, edit cluster: Cluster, edit out: Transcript) {
 
   // A job that only read has seen one moment of the catalog, and can end there. A clear that found
   // nothing can't, since there may be something to delete by now.
-  while @operations.any(operation => operation.is_write()) {
+  if @operations.any(operation => operation.is_write()) { @commit_writes(edit cluster, edit out) }
+
+  prove every key: Key {
+    if serial.is_cleared(@operations, key) {
+      value_after(@operations, key, (old cluster).versions(key).last()) is none
+    }
+  } by {
+    serial.clearing_leaves_nothing(@operations, key, (old cluster).versions(key).last())
+  }
+
+  out.say("{@name} commits at {@transaction.at}")
+}
+
+// Applies its writes at a new timestamp. If the recheck finds a change, it restarts there and tries
+// again.
+fn Job.commit_writes(edit self, edit cluster: Cluster, edit out: Transcript) {
+  claim cluster.builds_on(old cluster) and cluster.has_queued_all_since(old cluster)
+  claim if fails { cluster.has_only_aged(old cluster) }
+  claim @transaction.continues(old @transaction, old cluster, cluster)
+  claim if Transcript.restarted never called {
+    @transaction.has_only_advanced(old @transaction, old cluster)
+  }
+
+  claim if (old self).is_sound(old cluster) {
+    if succeeds {
+      serial.has_committed(@operations, @transaction.at, old cluster, cluster)
+    } else {
+      identical(self, old self) and not @transaction.can_commit(cluster)
+    }
+  }
+
+  loop {
     invariant cluster.has_only_aged(old cluster)
     invariant @transaction.continues(old @transaction, old cluster, cluster)
     invariant if Transcript.restarted never called { identical(self, old self) }
@@ -188,21 +219,14 @@ pub fn Job.commit(edit self, edit cluster: Cluster, edit out: Transcript) {
     }
 
     out.rechecked(@name, recheck)
-    if recheck.change is none { break }
+    if recheck.change is none { return }
     @restart(recheck.to, edit cluster, edit out)
   }
-
-  prove every key: Key {
-    if serial.is_cleared(@operations, key) {
-      value_after(@operations, key, (old cluster).versions(key).last()) is none
-    }
-  } by {
-    serial.clearing_leaves_nothing(@operations, key, (old cluster).versions(key).last())
-  }
-
-  out.say("{@name} commits at {@transaction.at}")
 }
 
+// Starts again at `first`, and repeats the operations so far. One of those can cause another
+// restart, since a higher limit may have put a version in doubt that it ignored the first time.
+// Each such restart closes one node's window, so they come to an end.
 fn Job.restart(edit self, first: Timestamp, edit cluster: Cluster, edit out: Transcript) {
   claim cluster.has_only_aged(old cluster)
   claim @transaction.continues(old @transaction, old cluster, cluster)
@@ -481,8 +505,8 @@ fn Job.scan(edit self, prefix: Prefix, edit cluster: Cluster, edit out: Transcri
   listed
 }
 
-// Says what `get` would of a key that has been scanned, except that it's nothing. Returns whether
-// it has a value.
+// Gives a scanned key the lines that `get` would, but leaves out the line for its value if it has
+// none. Returns whether it has one.
 fn Job.list(self, key: Key, cluster: Cluster, edit out: Transcript) -> Bool {
   claim result == @has_value(key, cluster)
 

@@ -95,9 +95,6 @@ pub fn Runner.run(edit self, line: Line, take loaded: Node?) -> Outcome {
     @follows(old self) and @cluster.is_recorded_by(result.saves, old @cluster)
   }
 
-  // Rule 3: no node is left with a timestamp above its ceiling.
-  claim every _, node in @cluster.nodes { node.latest <= node.ceiling }
-
   // Rule 1.
   claim @keeps_what_is_owed(old self)
 
@@ -108,16 +105,19 @@ pub fn Runner.run(edit self, line: Line, take loaded: Node?) -> Outcome {
     @cluster.max_skew == old @cluster.max_skew
   }
 
-  // Rule 7: no step leaves anything to be saved by the next, and a `limit` adds nothing.
+  // Rule 3: no node is left with a timestamp above its ceiling, or a commit for the next step to
+  // save.
   claim @cluster.has_nothing_to_save()
+
+  // Rule 7: a `limit` has nothing of its own to save.
   claim if line.step is :limit(_) and (old @cluster).has_nothing_to_save() {
     result.saves.is_empty()
   }
 
-  // Rule 8.
+  // Rule 8: each job knows which of its steps are missing.
   claim @has_updated_missing_steps(line, result.was_refused, old self)
 
-  // Rule 8's harm: a job that lacks a step stays open, and the catalog gets nothing from it.
+  // Rule 8: if a job lacks a step, its commit is refused. It stays open, and no version is added.
   claim if (old self).is_incomplete_commit(line.step) {
     result.was_refused
       and identical(@jobs, old @jobs)

@@ -160,19 +160,15 @@ pub fn Transaction.begin(gateway: Str, edit cluster: Cluster) -> Transaction {
   claim succeeds == (old cluster).nodes.has(gateway)
   claim cluster.has_only_aged(old cluster)
 
-  // Rule 1, first half: it must see all that has been committed, on whichever node.
-  claim if succeeds and (old cluster).is_skew_within_limit() {
-    every key: Key {
-      every version in (old cluster).versions(key) { result.must_see(key.node, version.at) }
-    }
-  }
-
   claim if succeeds { result.is_sound(cluster) and result.gateway == gateway }
   claim if succeeds {
     result.first == result.at and result.skew_bound == end_of(result.at.wall + cluster.max_skew)
   }
 
   claim if succeeds { result.reads.scopes.is_empty() and result.writes.is_empty() }
+
+  // Rule 1: it's owed all that has been committed, on whichever node. Being sound, it must see it
+  // all.
   claim if succeeds and (old cluster).is_skew_within_limit() {
     every key: Key { result.owed(key) == (old cluster).versions(key) }
   }
