@@ -8,6 +8,8 @@ import ./node { Node, versions_in }
 import ./record { Commit, Key, Record }
 import ./timestamp { Millis, Timestamp }
 
+part store/init, store/log
+
 const name_characters = ascii_set_where(c => c is 'a'..='z' | '0'..='9' | '-' | '_')
 
 // It's the name of a folder too, and some disks ignore case.
@@ -44,87 +46,6 @@ fn lock_folder(folder: Path) -> io.Lock {
   io.lock("{folder}/", 0s) catch io.Error { reason: :busy, .. } {
     fail StoreError { message: "the store is in use" }
   }
-}
-
-fn log_error(node: Str, problem: Str) -> StoreError {
-  StoreError { message: "node {node}: {problem}" }
-}
-
-// Opens a log for adding to. Its records are loaded separately, each time its node starts.
-fn open_log(folder: Path, node: Str) -> wal.BlockingLog {
-  log = wal.open_blocking("{folder}/nodes/{node}", "log", _ => true) catch e {
-    fail log_error(node, e.operator_message())
-  }
-
-  // Until that copy is made, a record may read back and yet be lost in a power cut.
-  if not log.is_ok() {
-    fail log_error(node, "its log has to be copied after a crash, and the disk is full or failing")
-  }
-
-  log
-}
-
-pub fn create(folder: Path, layout: Layout) {
-  io.make_folders("{folder}/nodes")
-  _lock = lock_folder(folder)
-  if io.exists("{folder}/layout.json") {
-    fail StoreError { message: "there's a store there already" }
-  }
-
-  check_none_left_out(folder, layout.nodes)
-  for node in layout.nodes { _ = open_log(folder, node) }
-
-  // This comes last, so that once a store exists, a missing log means lost data.
-  io.save("{folder}/layout.json", json.encode(layout) + "\n")
-}
-
-// Rule 10. The folder has logs already if its layout was lost, or an earlier `init` was
-// interrupted.
-fn check_none_left_out(folder: Path, named: [Text]) {
-  // A log that can't be looked at may be there.
-  logged = io.list_names("{folder}/nodes")
-    .filter(node => (not log_sizes(folder, node).is_empty()) catch _ { true })
-  unnamed = logged.filter(node => not named.has(node))
-  if unnamed.is_empty() { return }
-
-  recorded = nodes_with_records(folder, logged) catch failure {
-    reason = match failure {
-      StoreError(e) => e.message
-      io.Error(e) => "{e}"
-    }
-
-    fail StoreError {
-      message: "init would leave out nodes that may have records here: {unnamed.join(", ")} ({reason})",
-    }
-  }
-
-  left_out = unnamed.filter(node => recorded.has(node))
-  if not left_out.is_empty() {
-    fail StoreError {
-      message: "init would leave out nodes that have records here: {left_out.join(", ")}",
-    }
-  }
-}
-
-// The size of each of the log's two files that's there.
-fn log_sizes(folder: Path, node: Str) -> List<Int> {
-  [0, 1].filter_map(number => io.stat("{folder}/nodes/{node}/log.{number}")?.size)
-}
-
-// That includes a node whose own log has lost them, or has yet to get a commit that another's has.
-fn nodes_with_records(folder: Path, logged: [Text]) -> Set<Text> {
-  var nodes = Set.of(read_counts(folder).records.filter((_, count) => count > 0).keys())
-  for node in logged {
-    // An interrupted `init` can leave just one empty file, which can't be read as a log.
-    if log_sizes(folder, node).sum() == 0 { continue }
-    for record in read_records(folder, node) {
-      nodes.add(node)
-      :commit(commit) = record else continue
-      for key, _ in commit.writes { nodes.add(key.node) }
-    }
-  }
-
-  nodes
 }
 
 pub fn open(folder: Path) -> Store {
@@ -210,22 +131,6 @@ pub fn Store.load_node(self, name: Str) -> Node {
 
 fn recover_node(name: Str, records: [Record]) -> Node {
   Node.recover(name, records) catch _ { fail log_error(name, "its commits are out of order") }
-}
-
-fn read_log(folder: Path, node: Str, accept: fn([u8]) -> Bool) {
-  wal.read("{folder}/nodes/{node}", "log", accept) catch e {
-    fail log_error(node, e.operator_message())
-  }
-}
-
-fn read_records(folder: Path, node: Str) -> List<Record> {
-  var records = List<Record>()
-  read_log(folder, node, encoded => {
-    records.push(bytes.try_decode<Record>(encoded) else return false)
-    true
-  })
-
-  records
 }
 
 fn Store.load_records(self, name: Str) -> List<Record> {
