@@ -8,7 +8,7 @@ import ./node { Node, versions_in }
 import ./record { Commit, Key, Record }
 import ./timestamp { Millis, Timestamp }
 
-part store/init, store/log
+part store/init, store/log, store/logged_commits
 
 const name_characters = ascii_set_where(c => c is 'a'..='z' | '0'..='9' | '-' | '_')
 
@@ -73,47 +73,35 @@ pub fn Store.save_counts(self) {
 }
 
 // Starts every node from its log, and finishes a commit that a crash left on only some of its
-// nodes. Commits are saved one at a time, so such a commit ends any log that has it.
+// nodes.
 pub fn Store.recover(edit self) -> Cluster {
   // Rule 7: it leaves nothing for the run's first step to save.
   claim if succeeds { result.has_nothing_to_save() }
 
-  var nodes = List<Node>(), last_commits = List<Commit>(), finished = Map<Text, Timestamp>()
-  for name in @layout.nodes {
-    // This refuses a missing log, where opening would make an empty one.
-    read_log(@folder, name, _ => true)
-    @logs[name] = open_log(@folder, name)
-
-    records = @load_records(name)
-    @counts.records[name] = records.size
+  var nodes = List<Node>(), commits = LoggedCommits {}
+  for name in copy @layout.nodes {
+    records = @open_and_load(name)
     nodes.push(recover_node(name, records))
-    note_finished_commits(records, edit finished)
-    if records.last() is some(:commit(last)) { last_commits.push(last) }
+    commits.add_log(records)
   }
 
-  for node in nodes {
-    if finished.get(node.name) is some(at) and node.last_commit < at {
-      fail log_error(node.name, "its log was cut short, and lacks the commit at {at}")
-    }
-  }
+  for node in nodes { commits.check_none_lost(node) }
 
   var cluster = Cluster(@layout.max_skew, nodes)
-  last_commits.sort_by(commit => commit.at)
-  for commit in last_commits { cluster.apply(commit) }
+  commits.finish(edit cluster)
   @save(cluster.take_saves())
   cluster
 }
 
-// A commit that has a record after it was saved on all of its nodes. This keeps the latest such
-// commit to each node.
-fn note_finished_commits(records: [Record], edit finished: Map<Text, Timestamp>) {
-  for next in 1..records.size {
-    :commit(commit) = records[next - 1] else continue
-    for key, _ in commit.writes {
-      edit latest = finished.get_or_insert(key.node, commit.at)
-      latest = max(latest, commit.at)
-    }
-  }
+// Opens the node's log for adding to, and returns its records. Its count goes on from theirs.
+fn Store.open_and_load(edit self, name: Str) -> List<Record> {
+  // This refuses a missing log, where opening would make an empty one.
+  read_log(@folder, name, _ => true)
+  @logs[name] = open_log(@folder, name)
+
+  records = @load_records(name)
+  @counts.records[name] = records.size
+  records
 }
 
 pub fn Store.load_node(self, name: Str) -> Node {

@@ -18,7 +18,8 @@ fn open_log(folder: Path, node: Str) -> wal.BlockingLog {
     fail log_error(node, e.operator_message())
   }
 
-  // Until that copy is made, a record may read back and yet be lost in a power cut.
+  // Opening copies a log that a crash left unsafe. Until that works, a record may read back and yet
+  // be lost in a power cut.
   if not log.is_ok() {
     fail log_error(node, "its log has to be copied after a crash, and the disk is full or failing")
   }
