@@ -2,7 +2,7 @@
 import ./cluster { Cluster }
 import ./history { Version }
 import ./missing { MissingSteps }
-import ./prefix { Prefix, Scope }
+import ./prefix { Prefix, Scope, covers_a_key_on_each_node }
 import ./record { Key }
 import ./script { Line, Operation }
 import ./serial { bytes_of, has_run, value_after }
@@ -488,6 +488,7 @@ fn Job.scan(edit self, prefix: Prefix, edit cluster: Cluster, edit out: Transcri
     }
   }
 
+  proof covers_a_key_on_each_node(prefix)
   var covered = cluster.keys_under(prefix)
   @read(:prefix(prefix), covered, edit cluster, edit out)
   @transaction.merge_writes_into(edit covered, prefix)

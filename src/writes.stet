@@ -38,13 +38,23 @@ pub fn Writes.merge_into(edit self, edit keys: List<Key>, prefix: Prefix) {
   }
 
   old_size = keys.size
-  for node in prefix.nodes {
+  for done, node in prefix.nodes {
+    invariant every key: Key {
+      keys.has(key)
+        == ((old keys).has(key)
+          or (prefix.nodes[..done].has(key.node)
+            and key.name.starts_with(prefix.start)
+            and @has(key)))
+    }
+
     edit names = @names.get(node) else continue
     keys += names.starting_with(prefix.start).map(name => Key { node, name })
   }
 
   if keys.size == old_size { return }
+  spec unsorted = keys
   nodes = Set.of(prefix.nodes)
   keys.sort_by(key => (nodes.position(key.node) else panic("each key is covered"), key.name[..]))
   keys.dedup()
+  prove every key: Key { keys.has(key) == unsorted.has(key) }
 }
