@@ -41,9 +41,13 @@ pub fn Transcript.began(edit self, name: Str, transaction: Transaction, cluster:
 }
 
 fn windows_text(transaction: Transaction, cluster: Cluster) -> Text {
-  windows =
-    cluster.clocks.readings.map((node, _) => "{node} {window_text(transaction.window_on(node))}")
-  windows.join(", ")
+  var text = ""
+  for node, _ in cluster.clocks.readings {
+    if not text.is_empty() { text.add(", ") }
+    text.add("{node} {window_text(transaction.window_on(node))}")
+  }
+
+  text
 }
 
 // The window on each node, after a step of the transaction's own.
