@@ -19,73 +19,59 @@
 
 ## Other rules that a user would notice
 Clocks and nodes:
-- Skew is measured from the slowest clock to the furthest reading that any clock has shown. So clocks
-  that are set back together are skewed, since no window could cover what was committed before.
-- When skew passes the limit, the script goes on, and the transcript warns of it.
 - Clocks aren't saved. Each run starts with every node up, and every clock at the latest time that
   any node has used, or at 1000 if that's later. A down node's clock still ticks, and counts as skew.
-- A clock's reading and the skew limit are from 0 to 10^18, so that their sum fits in 64 bits.
+- A clock's reading is from 0 to 10^18, as the skew limit is, so that their sum fits in 64 bits.
 - A node's name has only a-z, 0-9, `-` and `_`. A store's nodes never change.
-- `limit` needs no node up, and lasts until the next one or the end of the run. The clocks' line and
-  the warning at `begin` go by it at once. One that's below the present skew is reported as OVER.
 - After a kill, a node's count may jump by up to 1000. Its wall time doesn't jump.
+- A `limit` step prints the clocks' line, which says OVER if the present skew is above the new limit,
+  and then each open transaction's window, in order of name.
+- A version that's "past the skew limit" always names the transaction's first timestamp plus the
+  present limit, even if its window reaches further.
 
 Transactions:
-- After a `limit`, higher or lower, an open transaction's window ends at its first timestamp plus the
-  new limit, still cut short by its first visits. The step prints each one's window, in order of name.
-- But if a transaction began with skew within the limit, its window on a node never ends before the
-  last commit that the node had then, even if the node was down. One that was warned at `begin` gets
-  no such exception. A version that's "past the skew limit" always names the first timestamp plus the
-  present limit.
-- The engine repeats a restarted transaction at once, from the steps that the script has given it so
-  far. A `put` is repeated as it was written, even if a `get` before it now finds another value.
-  `scan` and `clear` look afresh, so `clear` deletes just what it finds then.
+- The engine repeats a restarted transaction at once. A `put` is repeated as it was written, even if a
+  `get` before it now finds another value. `append`, `scan` and `clear` look afresh, so `clear` deletes
+  just what it finds then.
 - A recheck compares versions, so a key that was written again with the same value has changed. If
   it fails, it names the first-made read that changed.
-- Each advance rechecks every earlier read, so a transaction's time grows with the square of how
-  often it advances. That's an accepted limit.
 - A transaction with no write and no `clear` commits at its current timestamp, with no recheck. That
   may have come from another node, so the next to begin at its own node can have a lower one. One
   with a `clear` commits as a writer does, even if it found nothing.
-- A read or a commit is refused if a node that it needs is down, even just for a recheck. The
-  transaction stays open and unchanged, so that's no first visit, and the step can be given again.
-  `put`, `delete` and a `get` of the transaction's own write need no node until the commit.
+- A read or a commit is refused if a node that it needs is down, even just for a recheck, and a refused
+  read is no first visit. `put`, `delete` and a `get` of the transaction's own write need no node until
+  the commit.
 - One success makes up for all of a step's refusals so far, and a restart's repeat makes up for none.
-  The spacing that's ignored includes that inside an `append`'s value. A refused `commit` isn't a
-  missing step, and a later transaction of the same name starts with none.
-- A missing step is reported ahead of a down node, as its earliest refusal that's still standing was
-  echoed.
-- Transactions that are open when the script ends are aborted. A finished one's name can be reused.
+  The spacing that's ignored includes that inside an `append`'s value.
+- A missing step is reported ahead of a down node, in the words of its earliest refusal that hasn't
+  been made up.
+- Transactions that are open when the script ends are aborted. A finished one's name can be reused,
+  and the new one starts with no step missing.
 
 Prefixes:
 - A scan reads each of its prefix's nodes, even one with nothing covered. It needs them all up, as do
   later rechecks, and a writer's commit lands above them all. A refusal names the first that's down,
   in the store's order.
-- A scan has at most one version in doubt: the newest covered one that's inside its own node's
-  window, deletions included. Ties go to the first key in `show`'s order.
+- A scan's one version in doubt can be a deletion. Each version is judged by its own node's window,
+  and ties go to the first key in `show`'s order.
 - Each distinct prefix, as it's written, is one earlier read, apart from any `get`. It has changed if
   any covered key has, even a new one. A failed recheck names its earliest change, with ties in
   `show`'s order.
-- A transaction's own writes narrow neither that nor the doubt. Changes to keys that it neither read
-  nor covered never restart it.
+- A transaction's own writes narrow neither a scan's recheck nor its doubt.
 
 Files:
-- A commit that a crash or a disk failure cut off before its acknowledgment may or may not have
-  happened. The next `run` or `show` finishes it if any node saved it.
-- Any failure to save during a `commit` step brings the warning that it may still take effect, even
-  if no node got the commit. A later `run` or `show` that can't finish it doesn't warn again, since
-  the logs have no names of transactions. Nor does a commit that was saved but couldn't be printed.
+- The warning that a commit may still take effect is given even if no node got the commit. It isn't
+  given by a later `run` or `show` that can't finish the commit, since the logs have no names of
+  transactions, or for a commit that was saved but couldn't be printed.
 - After a crash or a disk failure, a log may have to be copied before it's safe to read. Until the
   disk has room for that, `run` and `show` fail.
 - A log that's missing, damaged or cut short stops the command. To tell the last, a run that reaches
   its end saves each log's count of records in counts.json, and exits with 3 if it can't, though its
-  commits stand. Records that were added since then can be lost from a log's end unnoticed, unless
-  that would leave a commit on only some of its nodes.
-- No command salvages a store with a damaged log: restore the whole folder from one backup. If only
-  layout.json is lost, `init` takes over the logs that it finds. It can't check the limit, the order
-  of the nodes, or a node whose log is gone.
-- `init` exits with 3 and changes nothing if there's a log for a node that isn't named, unless that
-  log is sound and has no records. It names each such node. A log that counts.json shows to be cut
+  commits stand. A loss of later records is noticed only if it would leave a commit on some of its
+  nodes and not on others.
+- When `init` takes over logs, it can't check the limit, the order of the nodes, or a node whose log
+  is gone.
+- When `init` refuses to leave nodes out, it names each of them. A log that counts.json shows to be cut
   short isn't sound, and what an interrupted `init` left is. By rule 5, a node also has records if
   another's log has a commit that writes to it, so it can't be left out unless all logs can be read.
 - One command uses a store at a time. A second fails at once.
