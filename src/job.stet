@@ -150,6 +150,7 @@ pub fn Job.commit(edit self, edit cluster: Cluster, edit out: Transcript) {
 
   if @missing.earliest() is some(line) { fail StepMissing { transaction: @name, line } }
 
+  // A job that only read writes nothing, so leaving the catalog as it is counts as its commit.
   prove if not @operations.any(operation => operation.is_write()) {
     serial.has_committed(@operations, @transaction.at, cluster, cluster)
   } by {
@@ -191,15 +192,10 @@ fn Job.commit_writes(edit self, edit cluster: Cluster, edit out: Transcript) {
 
   loop {
     invariant cluster.has_only_aged(old cluster)
-    invariant @transaction.continues(old @transaction, old cluster, cluster)
     invariant if Transcript.restarted never called { identical(self, old self) }
     invariant if (old self).is_sound(old cluster) {
       has_run(@transaction, @operations, cluster)
         and (identical(self, old self) or (old @transaction).can_commit(old cluster))
-    }
-
-    prove if (old self).is_sound(old cluster) and (old @transaction).can_commit(old cluster) {
-      @transaction.can_commit(cluster)
     }
 
     spec before = @transaction
